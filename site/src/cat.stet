@@ -1,0 +1,33 @@
+// One cat, as she lies in her box.
+import ./outline { Spot }
+import ./poses { Pose }
+import ./vector { Vector }
+
+pub data Cat { pose: Pose, spots: List<Spot> }
+
+pub fn Cat.new(pose: Pose) -> Cat {
+  Cat { pose, spots: outline.spots_around(poses.sketch(pose).corners()) }
+}
+
+pub fn Cat.nearest_spot(self, point: Vector) -> Int {
+  var nearest = 0
+  for i, spot in @spots {
+    if spot.at.distance_to(point) < @spots[nearest].at.distance_to(point) { nearest = i }
+  }
+
+  nearest
+}
+
+// The spot that's some steps clockwise from another.
+pub fn Cat.spot_after(self, spot: Int, steps: Int) -> Int { (spot + steps).floor_mod(@spots.size) }
+
+// The outline, cut up wherever one part gives way to another.
+pub fn Cat.stretches(self) -> List<List<Spot>> {
+  var stretches = List<List<Spot>>()
+  for i, spot in @spots {
+    if i == 0 or spot.part != @spots[i - 1].part { stretches.push([]) }
+    stretches[stretches.size - 1].push(spot)
+  }
+
+  stretches
+}
