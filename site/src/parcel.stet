@@ -1,0 +1,107 @@
+// A cat in her box, with the wedges that were dealt for her.
+import ./cat { Cat }
+import ./hold { Jolt }
+import ./hold_theory { AnyMotion, blocks_everything, escapes, exact, is_still, parting }
+import ./triple { Motion, Push }
+import ./wedge { Refusal, Wedge }
+
+// There's a slot for each wedge that was dealt, which is none while that wedge is in the tray.
+pub type Parcel {
+  pub readonly cat: Frozen<Cat>,
+  pub readonly dealt: Size,
+  pub readonly slots: List<Wedge?>,
+}
+  claim @slots.size == @dealt
+  // No wedge presses on a fragile part.
+  claim every slot in @slots {
+    if slot is some(wedge) {
+      @cat.spots.get(wedge.spot) is some(spot) and spot.part == :body
+    }
+  }
+
+pub fn Parcel.new(take cat: Cat, dealt: Size) -> Parcel {
+  claim result.dealt == dealt and result.left() == dealt
+
+  Parcel { cat: Frozen.of(cat), dealt, slots: List<Wedge?>.filled(dealt, none) }
+}
+
+pub fn Parcel.placed(self) -> List<Wedge> {
+  claim result.size + @left() == @dealt
+  claim every slot in @slots {
+    if slot is some(wedge) { result.has(wedge) }
+  }
+
+  var wedges = List<Wedge>()
+  for i, slot in @slots {
+    invariant wedges.size + @slots[..i].count(earlier => earlier is none) == i
+    invariant every earlier in @slots[..i] {
+      if earlier is some(wedge) { wedges.has(wedge) }
+    }
+
+    if slot is some(wedge) { wedges.push(wedge) }
+  }
+
+  wedges
+}
+
+pub fn Parcel.left(self) -> Size { @slots.count(slot => slot is none) }
+
+// The slot of the first wedge that's still in the tray.
+pub fn Parcel.spare(self) -> Size? { @slots.find_where(slot => slot is none) }
+
+pub fn Parcel.refusal(self, slot: Int, wedge: Wedge) -> Refusal? {
+  claim if result is none {
+    @cat.spots.get(wedge.spot) is some(spot) and spot.part == :body
+  }
+
+  var others = copy self
+  others.take_back(slot)
+  wedge.refusal(@cat, others.placed())
+}
+
+// Sets a slot's wedge against the cat, from the tray or from wherever it was.
+pub fn Parcel.put(edit self, slot: Int, wedge: Wedge) -> Refusal? {
+  claim if result is none {
+    @slots.get(slot) == some(some(wedge))
+  } else {
+    identical(self, old self)
+  }
+
+  claim @dealt == old @dealt
+  claim every other in 0..@dealt { other == slot or @slots[other] == (old @slots)[other] }
+
+  if @refusal(slot, wedge) is some(refusal) { return refusal }
+  @slots[slot] = wedge
+  none
+}
+
+pub fn Parcel.take_back(edit self, slot: Int) {
+  claim @slots.get(slot) is some(none)
+  claim @dealt == old @dealt
+  claim every other in 0..@dealt { other == slot or @slots[other] == (old @slots)[other] }
+
+  @slots[slot] = none
+}
+
+pub fn Parcel.pushes(self) -> List<Push> { @placed().map(wedge => wedge.contact(@cat).push()) }
+
+pub fn Parcel.passes(self) -> Bool {
+  claim result == blocks_everything(@placed().map(wedge => wedge.contact(@cat).push()))
+
+  hold.is_held(@pushes())
+}
+
+pub fn Parcel.escape(self, jolt: Jolt) -> Motion? {
+  // An escape really moves her, and leads away from or along every wedge in the box.
+  claim if result is some(motion) {
+    not is_still(exact(motion)) and every slot in @slots {
+      if slot is some(wedge) { parting(wedge.contact(@cat).push(), exact(motion)) >= 0 }
+    }
+  }
+
+  claim if result is none {
+    every other: AnyMotion { not escapes(@pushes(), jolt.push, other) }
+  }
+
+  hold.escape(@pushes(), jolt.push)
+}
