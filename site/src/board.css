@@ -1,1 +1,19 @@
 #board { display: block; width: 100%; touch-action: none; user-select: none; outline: none }
+#board.dragging, #board.dragging :global(*) { cursor: grabbing }
+.stage { position: relative }
+
+.notice p {
+  position: absolute;
+  inset: 0.3rem 0 auto;
+  width: fit-content;
+  max-width: 94%;
+  margin: 0 auto;
+  padding: 0.4rem 1.1rem;
+  border-radius: 1.2rem;
+  background: var(--loose);
+  box-shadow: 0 3px 10px #0006;
+  color: white;
+  font-weight: 600;
+  text-align: center;
+  pointer-events: none;
+}

@@ -1,20 +1,38 @@
 // The picture that the game is played on.
+import ./bench
 import ./carton { Carton }
 import ./figurine { Figurine, Glazes }
+import ./pieces { Tray, Wedges }
 import ./vector { Vector }
 
 const top_left = Vector { x: -376.0, y: -346.0 }
 const size = Vector { x: 752.0, y: 790.0 }
 
+fn point_of(event: PointerEvent) -> Vector {
+  top_left + Vector { x: event.x, y: event.y } * (size.x / event.width)
+}
+
 pub view Board() {
-  <svg
-    id="board"
-    viewBox="{top_left.x} {top_left.y} {size.x} {size.y}"
-    role="group"
-    aria-label="The box"
-  >
-    <Glazes/>
-    <Carton/>
-    <Figurine pose={:sitting} mood={:watchful}/>
-  </svg>
+  <div class="stage">
+    <svg
+      id="board"
+      class.dragging={bench.in_hand is not none}
+      viewBox="{top_left.x} {top_left.y} {size.x} {size.y}"
+      role="group"
+      aria-label="The box"
+      on.pointerdown={if event.button == 0 { bench.press(event.id, point_of(event)) }}
+      on.pointermove={bench.move(event.id, point_of(event))}
+      on.pointerup={bench.release(event.id)}
+      on.pointercancel={bench.lose_pointer(event.id)}
+    >
+      <Glazes/>
+      <Tray/>
+      <Carton/>
+      <Figurine pose={bench.packing.cat.pose} mood={:watchful}/>
+      <Wedges/>
+    </svg>
+    <div class="notice" role="alert">
+      if bench.notice is some(notice) { <p>{notice}</p> }
+    </div>
+  </div>
 }

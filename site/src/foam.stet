@@ -4,6 +4,9 @@ import ./vector { Vector }
 pub const length = 62.0
 pub const half_width = 21.0
 
+// A pin through the wedge, this far behind its tip, fixes it to the floor of the box.
+pub const pin_distance = 48.0
+
 // The inside of the box reaches this far from its middle.
 pub const box = Vector { x: 320.0, y: 290.0 }
 

@@ -1,0 +1,58 @@
+// The parcel that's being packed, and what the player's hands are doing to it.
+import ./cat { Cat }
+import ./drag { Drag }
+import ./parcel { Parcel }
+import ./vector { Vector }
+import ./wording
+
+// This is the parcel as it was when a wedge was last let go.
+var settled = Parcel(Cat(:sitting), 6)
+var pointer_id = 0
+var complaint: Text? = none
+
+pub var in_hand: Drag? = none
+pub var selected: Int? = none
+
+// During a drag, the whole page shows what letting go would do.
+pub live packing = if @in_hand is some(held) { held.dropped(@settled) } else { @settled }
+pub live hand_stance = @in_hand.map(held => held.stance(@settled))
+pub live hand_refusal = if @in_hand is some(held) { held.refusal(@settled) } else { none }
+pub live selected_wedge = if @selected is some(slot) { @packing.slots[slot] } else { none }
+
+pub live notice: Text? = if @hand_refusal is some(refusal) {
+  wording.refusal(refusal)
+} else {
+  @complaint
+}
+
+pub fn press(pointer: Int, at: Vector) {
+  if @in_hand is not none and pointer != @pointer_id { return }
+  @pointer_id = pointer
+  @in_hand = drag.begin(@settled, @selected, at)
+  @selected = @in_hand?.slot
+  is_out_of_foam = @in_hand is none and drag.is_by_outline(@settled, at)
+  @complaint = if is_out_of_foam { wording.out_of_foam } else { none }
+}
+
+pub fn move(pointer: Int, at: Vector) {
+  if pointer == @pointer_id and @in_hand is some(held) { @in_hand = Drag { ..held, at } }
+}
+
+pub fn release(pointer: Int) {
+  if pointer != @pointer_id or @in_hand is none { return }
+  @complaint = @notice
+  @settled = @packing
+  @in_hand = none
+}
+
+pub fn lose_pointer(pointer: Int) {
+  if pointer == @pointer_id { @in_hand = none }
+}
+
+// A button that's let go in another window may never be reported.
+task forget_drag_on_blur {
+  loop {
+    await Window.wait_for(["blur"])
+    @in_hand = none
+  }
+}

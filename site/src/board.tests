@@ -1,0 +1,71 @@
+import test_tabs { css, open_tab }
+import ./player { board, carry, click_at, drag, drawn, is_wedge_at, tally }
+
+with test_tabs
+
+const first_in_tray = (-160.0, 405.0)
+
+test "a wedge that's dragged from the tray snaps squarely to her outline" {
+  tab = open_tab("/")
+  expect tally(tab) == "0 + 6"
+  drag(tab, first_in_tray, (30, 245))
+  expect is_wedge_at(tab, 0, 30, 210) and drawn(tab, "#wedge-0").angle == -90.0
+  expect tally(tab) == "1 + 5"
+}
+
+test "a wedge stays put when it's clicked, slides when it's dragged, and can be pulled off" {
+  tab = open_tab("/")
+  click_at(tab, 30, 215)
+  click_at(tab, 42, 255)
+  expect is_wedge_at(tab, 0, 30, 210) and tally(tab) == "1 + 5"
+  drag(tab, (30, 250), (-70, 250))
+  expect is_wedge_at(tab, 0, -70, 210) and tally(tab) == "1 + 5"
+  carry(tab, (-70, 250), (-290, -200))
+  expect tally(tab) == "0 + 6"
+  tab.pointer_up()
+  expect is_wedge_at(tab, 0, -160, 366) and tally(tab) == "0 + 6"
+}
+
+test "a wedge that's dropped on her ear or tail goes back to where it came from" {
+  tab = open_tab("/")
+  carry(tab, first_in_tray, (-110, -190))
+  expect tab.count(css(".wedge.refused")) == 1
+  tab.pointer_up()
+  expect tab.is_visible("Not on her ear! It would snap.") and tally(tab) == "0 + 6"
+  click_at(tab, 30, 215)
+  expect not tab.is_visible("Not on her ear! It would snap.")
+  drag(tab, (30, 250), (200, 150))
+  expect tab.is_visible("Not on her tail! It would snap.")
+  expect is_wedge_at(tab, 0, 30, 210) and tally(tab) == "1 + 5"
+}
+
+test "the knob turns a wedge about its tip, by up to 30 degrees" {
+  tab = open_tab("/")
+  click_at(tab, 30, 215)
+  drag(tab, (30, 298), (-2, 298))
+  expect drawn(tab, "#wedge-0").angle.is_near(-70.0, 1.0)
+  drag(tab, (0, 293), (200, 260))
+  expect drawn(tab, "#wedge-0").angle == -120.0 and is_wedge_at(tab, 0, 30, 210)
+}
+
+test "there's no seventh wedge" {
+  tab = open_tab("/")
+  for (x, y) in [(-100, 215), (-40, 215), (30, 215), (-125, 0), (65, 0), (-160, 80), (-168, 160)] {
+    click_at(tab, F64(x), F64(y))
+  }
+
+  expect tally(tab) == "6 + 0"
+  expect tab.is_visible("The tray is empty. Move a wedge that's already in the box.")
+}
+
+test "a second finger is ignored, and a touch that's interrupted changes nothing" {
+  tab = open_tab("/")
+  tab.finger_down(board, -160, 405)
+  tab.finger_move(board, 30, 245)
+  tab.finger_down(board, -125, 0, finger: 2)
+  tab.finger_move(board, -160, 80, finger: 2)
+  tab.finger_up(finger: 2)
+  expect is_wedge_at(tab, 0, 30, 210) and tally(tab) == "1 + 5"
+  tab.cancel_touch()
+  expect is_wedge_at(tab, 0, -160, 366) and tally(tab) == "0 + 6"
+}

@@ -1,0 +1,108 @@
+// What a press and a drag on the board mean. Nothing changes until the wedge is dropped, so a drag
+// that's interrupted can simply be forgotten.
+import ./foam { Stance }
+import ./parcel { Parcel }
+import ./vector { Vector }
+import ./wedge { Refusal, Wedge }
+
+// The knob that turns a wedge is this far behind its tip.
+pub const knob_distance = foam.length + 26.0
+
+const middle_distance = foam.length * 0.6
+const grab_range = 38.0
+const snap_range = 75.0
+
+// A wedge doesn't jump when it's picked up, but drifts under the pointer over this distance.
+const drift_distance = 160.0
+
+pub type Grasp = carry(to_tip: Vector) | turn(wedge: Wedge)
+pub type Aim = against(wedge: Wedge) | adrift(stance: Stance)
+
+pub data Drag { slot: Int, grasp: Grasp, start: Vector, at: Vector }
+
+pub fn resting_stance(parcel: Parcel, slot: Int) -> Stance {
+  if parcel.slots[slot] is some(wedge) { return wedge.stance(parcel.cat) }
+  Stance { tip: Vector { x: F64(2 * slot + 1 - parcel.dealt) * 32.0, y: 366.0 }, angle: -90.0 }
+}
+
+// A press takes hold of a knob or a wedge, or else fetches a spare wedge to the cat's outline.
+pub fn begin(parcel: Parcel, selected: Int?, at: Vector) -> Drag? {
+  if selected is some(slot)
+      and parcel.slots[slot] is some(wedge)
+      and is_on_knob(wedge.stance(parcel.cat), at) {
+    return Drag { slot, grasp: :turn(wedge), start: at, at }
+  }
+
+  if slot_under(parcel, at) is some(slot) {
+    return Drag { slot, grasp: :carry(resting_stance(parcel, slot).tip - at), start: at, at }
+  }
+
+  if not is_by_outline(parcel, at) { return none }
+  Drag { slot: try parcel.spare(), grasp: :carry(Vector {}), start: at, at }
+}
+
+pub fn is_by_outline(parcel: Parcel, point: Vector) -> Bool {
+  parcel.cat.spots.any(spot => spot.at.distance_to(point) < grab_range)
+}
+
+fn is_on_knob(stance: Stance, point: Vector) -> Bool {
+  stance.behind(knob_distance).distance_to(point) < knob_distance - foam.length
+}
+
+fn slot_under(parcel: Parcel, point: Vector) -> Int? {
+  var nearest: Int? = none, least = grab_range
+  for slot in 0..parcel.dealt {
+    distance = resting_stance(parcel, slot).behind(middle_distance).distance_to(point)
+    if distance < least { (nearest, least) = (slot, distance) }
+  }
+
+  nearest
+}
+
+pub fn Drag.aim(self, parcel: Parcel) -> Aim {
+  match @grasp {
+    :carry(to_tip) => @carried(parcel, to_tip)
+    :turn(wedge) => {
+      tip = wedge.stance(parcel.cat).tip
+      swing = vector.wrapped((@at - tip).degrees() - (@start - tip).degrees())
+      :against(wedge.turned(vector.rounded(swing)))
+    }
+  }
+}
+
+fn Drag.carried(self, parcel: Parcel, to_tip: Vector) -> Aim {
+  tip = @at + to_tip * max(0.0, 1.0 - @at.distance_to(@start) / drift_distance)
+  spot = parcel.cat.nearest_spot(tip)
+  offset = tip - parcel.cat.spots[spot].at
+  is_over_cat = offset.dot(vector.heading(F64(parcel.cat.spots[spot].inward))) > 0.0
+  if is_over_cat or offset.length() < snap_range {
+    return :against(Wedge { spot, tilt: parcel.slots[@slot]?.tilt else 0 })
+  }
+
+  angle = (-@at).degrees()
+  :adrift(Stance { tip: @at + vector.heading(angle) * middle_distance, angle })
+}
+
+pub fn Drag.stance(self, parcel: Parcel) -> Stance {
+  match @aim(parcel) {
+    :against(wedge) => wedge.stance(parcel.cat)
+    :adrift(stance) => stance
+  }
+}
+
+pub fn Drag.refusal(self, parcel: Parcel) -> Refusal? {
+  :against(wedge) = @aim(parcel) else return none
+  parcel.refusal(@slot, wedge)
+}
+
+// The parcel as it would be if the wedge were let go now. One that's refused goes back to where it
+// was, and one that's away from the cat goes back to the tray.
+pub fn Drag.dropped(self, parcel: Parcel) -> Parcel {
+  var after = parcel
+  match @aim(parcel) {
+    :against(wedge) => _ = after.put(@slot, wedge)
+    :adrift(_) => after.take_back(@slot)
+  }
+
+  after
+}

@@ -1,0 +1,67 @@
+// Draws the tray and the wedges, wherever each one is.
+import ./bench
+import ./drag
+import ./foam { Stance, half_width, length }
+import ./svg_text
+import ./vector { Vector }
+import ./wedge { Wedge, max_tilt }
+
+const shape = "M0 0L{-length} {half_width}V{-half_width}Z"
+
+pub view Tray() {
+  <g class="tray">
+    <rect x="-372" y="354" width="744" height="86" rx="16"/>
+    <text class="tally" x="-284" y="398">"{bench.packing.placed().size}"</text>
+    <text x="-284" y="424">"placed"</text>
+    <text class="tally" x="284" y="398">"{bench.packing.left()}"</text>
+    <text x="284" y="424">"left of {bench.packing.dealt}"</text>
+  </g>
+}
+
+pub view Wedges() {
+  <defs>
+    <pattern id="pores" width="17" height="15" patternUnits="userSpaceOnUse">
+      <path class="pores" d="M3 3h.1M11 5h1M6 10v.6M14 12h.1"/>
+    </pattern>
+  </defs>
+  if bench.selected_wedge is some(wedge) and bench.hand_refusal is none { <Knob wedge={wedge}/> }
+  for slot in 0..bench.packing.dealt { <Piece slot={slot} stance={stance_of(slot)}/> }
+}
+
+fn stance_of(slot: Int) -> Stance {
+  if bench.in_hand?.slot == slot and bench.hand_stance is some(stance) { return stance }
+  drag.resting_stance(bench.packing, slot)
+}
+
+view Piece(slot: Int, stance: Stance) {
+  live is_in_hand = bench.in_hand?.slot == slot
+
+  <g
+    id="wedge-{slot}"
+    class="wedge"
+    class.selected={bench.selected == slot and bench.selected_wedge is not none}
+    class.refused={@is_in_hand and bench.hand_refusal is not none}
+    transform={svg_text.transform(stance.tip, stance.angle)}
+  >
+    <path class="halo" d={shape}/>
+    <path class="foam" d={shape}/>
+    <path d={shape} fill="url(#pores)"/>
+    <circle class="pin" cx={-foam.pin_distance} r="5.5"/>
+  </g>
+}
+
+// The handle that turns a wedge, on a track that shows how far it can go.
+view Knob(wedge: Wedge) {
+  live stance = wedge.stance(bench.packing.cat)
+  live end = Stance { tip: Vector {}, angle: F64(max_tilt) }.behind(drag.knob_distance)
+
+  <g class="knob" transform={svg_text.transform(@stance.tip, @stance.angle - F64(wedge.tilt))}>
+    radius = drag.knob_distance
+    <path class="track" d="M{@end.x} {@end.y}A{radius} {radius} 0 0 0 {@end.x} {-@end.y}"/>
+    <g transform="rotate({wedge.tilt}) translate({-radius} 0)">
+      <path class="stem" d="M0 0H{radius - length}"/>
+      <circle r="14"/>
+      <path class="chevrons" d="M-4-3 0-8 4-3M-4 3 0 8 4 3"/>
+    </g>
+  </g>
+}

@@ -1,0 +1,36 @@
+// Plays the page as a person would, and reads back what it draws.
+import test_tabs { BrowserTab, css }
+import ./foam { Stance }
+import ./vector { Vector }
+
+pub const board = css("#board")
+
+pub fn carry(tab: BrowserTab, from: (F64, F64), to: (F64, F64)) {
+  tab.point_at(board, from.0, from.1)
+  tab.pointer_down()
+  tab.point_at(board, to.0, to.1)
+}
+
+pub fn drag(tab: BrowserTab, from: (F64, F64), to: (F64, F64)) {
+  carry(tab, from, to)
+  tab.pointer_up()
+}
+
+pub fn click_at(tab: BrowserTab, x: F64, y: F64) { drag(tab, (x, y), (x, y)) }
+
+// The numbers of wedges that the tray says are placed and left.
+pub fn tally(tab: BrowserTab) -> Text { tab.texts(css(".tally")).join(" + ") }
+
+// Where an element is drawn, from its transform of "translate(X Y) rotate(A)".
+pub fn drawn(tab: BrowserTab, selector: Str) -> Stance {
+  transform = tab.attribute(css(selector), "transform") else panic("it has no transform")
+  bare = transform.replace("translate(", "").replace("rotate(", "").replace(")", "")
+  [x, y, angle] =
+    bare.words().list().filter_map(word => word.to_float()) else panic("it has another form")
+  Stance { tip: Vector { x, y }, angle }
+}
+
+// A wedge snaps to a spot, so it may be a little way from where it was aimed.
+pub fn is_wedge_at(tab: BrowserTab, slot: Int, x: F64, y: F64) -> Bool {
+  drawn(tab, "#wedge-{slot}").tip.distance_to(Vector { x, y }) < 4.0
+}
