@@ -19,6 +19,7 @@
 
 /* The bench is covered by a cutting mat. */
 body {
+  align-content: center;
   min-height: 100dvh;
   background:
     linear-gradient(#ffffff0b 1px, transparent 0) 0 0 / 2rem 2rem,

@@ -17,9 +17,7 @@ h1 { flex: 1; margin: 0; color: inherit; font: italic 700 1.6rem/1.2 var(--font-
   main {
     grid-template-areas: "shelf bench header" "shelf bench slip";
     grid-template-columns: auto minmax(0, max(26rem, (100dvh - 5.25rem) * 0.952)) 21.5rem;
-    grid-template-rows: auto auto;
-    align-content: center;
-    min-height: 100dvh;
+    grid-template-rows: auto 1fr;
     padding: 0.75rem 1rem;
   }
 }

@@ -1,8 +1,11 @@
 // The picture that the game is played on.
 import ./bench
 import ./carton { Carton }
-import ./figurine { Figurine, Glazes }
+import ./escape_marks { EscapeMarks }
+import ./figurine { Figurine, Glazes, Mood }
 import ./pieces { Tray, Wedges }
+import ./shaker
+import ./svg_text
 import ./vector { Vector }
 
 const top_left = Vector { x: -376.0, y: -346.0 }
@@ -28,11 +31,26 @@ pub view Board() {
       <Glazes/>
       <Tray/>
       <Carton/>
-      <Figurine pose={bench.packing.cat.pose} mood={:watchful}/>
+      <CatInBox/>
       <Wedges/>
     </svg>
     <div class="notice" role="alert">
       if bench.notice is some(notice) { <p>{notice}</p> }
     </div>
   </div>
+}
+
+view CatInBox() {
+  live shift = shaker.glide?.carry(Vector {}, shaker.travel) else Vector {}
+  live twist = shaker.glide?.degrees(shaker.travel) else 0.0
+
+  <g id="cat" transform={svg_text.transform(@shift, @twist)}>
+    <Figurine pose={bench.packing.cat.pose} mood={mood()}/>
+    if shaker.glide is some(glide) { <EscapeMarks cat={bench.packing.cat} glide={glide}/> }
+  </g>
+}
+
+fn mood() -> Mood {
+  if bench.hand_refusal is some(:fragile(_)) { return :startled }
+  if shaker.glide is none { :content } else { :watchful }
 }

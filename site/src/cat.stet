@@ -18,6 +18,12 @@ pub fn Cat.nearest_spot(self, point: Vector) -> Int {
   nearest
 }
 
+// How far inside her outline a point is. It's negative for a point that's outside.
+pub fn Cat.depth_of(self, point: Vector) -> F64 {
+  spot = @spots[@nearest_spot(point)]
+  (point - spot.at).dot(vector.heading(F64(spot.inward)))
+}
+
 // The spot that's some steps clockwise from another.
 pub fn Cat.spot_after(self, spot: Int, steps: Int) -> Int { (spot + steps).floor_mod(@spots.size) }
 

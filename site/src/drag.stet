@@ -72,10 +72,8 @@ pub fn Drag.aim(self, parcel: Parcel) -> Aim {
 
 fn Drag.carried(self, parcel: Parcel, to_tip: Vector) -> Aim {
   tip = @at + to_tip * max(0.0, 1.0 - @at.distance_to(@start) / drift_distance)
-  spot = parcel.cat.nearest_spot(tip)
-  offset = tip - parcel.cat.spots[spot].at
-  is_over_cat = offset.dot(vector.heading(F64(parcel.cat.spots[spot].inward))) > 0.0
-  if is_over_cat or offset.length() < snap_range {
+  if parcel.cat.depth_of(tip) > -snap_range {
+    spot = parcel.cat.nearest_spot(tip)
     return :against(Wedge { spot, tilt: parcel.slots[@slot]?.tilt else 0 })
   }
 

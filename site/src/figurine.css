@@ -1,4 +1,5 @@
 .rim, .brush, .collar, .studs { fill: none; stroke: var(--cobalt); stroke-linecap: round; stroke-linejoin: round }
+.shadow { fill: #1d0f0440; stroke: #1d0f0414; stroke-width: 8 }
 .rim { stroke-width: 3 }
 .brush { stroke-width: 2.6 }
 .fine { stroke-width: 1.5 }

@@ -12,6 +12,7 @@ pub view Figurine(pose: Pose, mood: Mood) {
   live outline = path_through(@cat.spots) + "Z"
 
   <g class="figurine">
+    <path class="shadow" d={@outline} transform="translate(5 7)"/>
     <path class="china" d={@outline} fill="url(#glaze)"/>
     <path class="brush" d={@sketch.brushwork}/>
     for i, flower in @sketch.flowers key i { <Sprig placement={flower}/> }

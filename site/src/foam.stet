@@ -26,10 +26,12 @@ pub fn Stance.corners(self) -> [Vector; 3] {
 
 pub fn is_in_box(point: Vector) -> Bool { point.x.abs() <= box.x and point.y.abs() <= box.y }
 
-pub fn Stance.covers(self, point: Vector) -> Bool {
+// A margin makes the wedge that much longer, and that much wider on each side of its heel.
+pub fn Stance.covers(self, point: Vector, margin: F64 = 0.0) -> Bool {
   if point.distance_to(@tip) > length + half_width { return false }
   local = (@tip - point).turned(-@angle)
-  soft_tip < local.x <= length and local.y.abs() <= local.x * half_width / length
+  soft_tip < local.x <= length + margin
+    and local.y.abs() <= local.x * (half_width + margin) / length
 }
 
 pub fn Stance.overlaps(self, other: Stance) -> Bool {

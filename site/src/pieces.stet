@@ -2,6 +2,7 @@
 import ./bench
 import ./drag
 import ./foam { Stance, half_width, length }
+import ./shaker
 import ./svg_text
 import ./vector { Vector }
 import ./wedge { Wedge, max_tilt }
@@ -30,7 +31,8 @@ pub view Wedges() {
 
 fn stance_of(slot: Int) -> Stance {
   if bench.in_hand?.slot == slot and bench.hand_stance is some(stance) { return stance }
-  drag.resting_stance(bench.packing, slot)
+  resting = drag.resting_stance(bench.packing, slot)
+  shaker.acted?.stance(resting, shaker.travel) else resting
 }
 
 view Piece(slot: Int, stance: Stance) {

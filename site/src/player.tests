@@ -34,3 +34,8 @@ pub fn drawn(tab: BrowserTab, selector: Str) -> Stance {
 pub fn is_wedge_at(tab: BrowserTab, slot: Int, x: F64, y: F64) -> Bool {
   drawn(tab, "#wedge-{slot}").tip.distance_to(Vector { x, y }) < 4.0
 }
+
+// This puts two wedges under the first cat, and one on each shoulder.
+pub fn pack_sitting_cat(tab: BrowserTab) {
+  for (x, y) in [(-100.0, 215.0), (40.0, 215.0), (-125.0, 0.0), (65.0, 0.0)] { click_at(tab, x, y) }
+}

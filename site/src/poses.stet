@@ -48,7 +48,7 @@ const sitting = Sketch {
   body: edge(:body, "38,-138 44,-106 26,-76 18,-64 46,-28 84,30 106,100 104,146")
     + edge(:tail, "98,170 130,170 152,130 134,70 140,20 172,-2 196,14 188,36 166,50 184,110")
     + edge(:tail, "184,170 140,208 84,210")
-    + edge(:body, "60,210 -18,210 -30,205 -42,210 -130,210 -162,190 -168,110 -144,30 -106,-28")
+    + edge(:body, "60,210 -104,210 -134,210 -162,190 -168,110 -144,30 -106,-28")
     + edge(:body, "-78,-64 -86,-76 -104,-106 -98,-138"),
   brushwork: "M-30 96V204 M-80 70Q-70 130-72 180Q-88 190-82 208 M20 70Q10 130 12 180Q28 190 22 "
     + "208 M-62 196v12M-48 196v12M-12 196v12M2 196v12 M-148 184Q-120 168-88 186 M84 "

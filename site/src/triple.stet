@@ -26,3 +26,6 @@ pub fn Triple.scaled(self, factor: Int) -> Triple {
 pub fn Triple.minus(self, other: Triple) -> Triple {
   Triple { x: @x - other.x, y: @y - other.y, turn: @turn - other.turn }
 }
+
+// This one is rounded, so it's for gauges, and never decides whether the cat is held.
+pub fn Triple.length(self) -> F64 { F64(@x).hypot(F64(@y)).hypot(F64(@turn)) }

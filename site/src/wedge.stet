@@ -11,6 +11,10 @@ pub const max_tilt = 30
 // A direction is given to the exact arithmetic as a vector of about this length.
 pub const direction_length = 500.0
 
+// Only a wedge's tip may touch the cat. Its heel keeps this far off, which leaves room to see her
+// move.
+const clearance = 7.0
+
 pub type Tilt = Int where -max_tilt <= it <= max_tilt
 
 // Its tip is on one of the cat's spots, and it pushes just the way that it points.
@@ -53,5 +57,6 @@ pub fn Wedge.refusal(self, cat: Cat, others: [Wedge]) -> Refusal? {
 
 fn Wedge.has_room(self, cat: Cat) -> Bool {
   stance = @stance(cat)
-  stance.corners().all(foam.is_in_box) and not cat.spots.any(spot => stance.covers(spot.at))
+  stance.corners().all(foam.is_in_box)
+    and not cat.spots.any(spot => stance.covers(spot.at, margin: clearance))
 }

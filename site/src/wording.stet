@@ -1,5 +1,7 @@
 // Puts the game's findings into words.
+import ./vector
 import ./wedge { Refusal }
+import ./wiggle { Glide }
 
 pub const out_of_foam = "The tray is empty. Move a wedge that's already in the box."
 
@@ -9,4 +11,19 @@ pub table refusal(reason: Refusal) -> Text {
   :fragile(_)     => "Not on her raised paw! It would snap."
   :no_room        => "There's no room for a wedge there."
   :crowded        => "Another wedge is in the way."
+}
+
+const compass: List<Text> = [
+  "right", "down and right", "down", "down and left", "left", "up and left", "up", "up and right",
+]
+
+pub fn escape(glide: Glide) -> Text {
+  if glide.pivot() is not none {
+    way = if glide.spin > 0.0 { "clockwise" } else { "counterclockwise" }
+    return "She can twist {way} around the red cross."
+  }
+
+  verb = if glide.spin == 0.0 { "slide" } else { "swing" }
+  eighths = vector.rounded(glide.velocity.degrees() / 45.0)
+  "She can {verb} {compass[eighths.floor_mod(8)]}."
 }

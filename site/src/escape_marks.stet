@@ -1,0 +1,33 @@
+// Draws arrows where the cat is heading, and a cross on the point that she twists about.
+import ./cat { Cat }
+import ./svg_text
+import ./vector
+import ./wiggle { Glide }
+
+const spots_between_arrows = 17
+
+pub view EscapeMarks(cat: Frozen<Cat>, glide: Glide) {
+  <g aria-hidden="true">
+    for i in 0..cat.spots.size by spots_between_arrows {
+      spot = cat.spots[i]
+      velocity = glide.velocity_at(spot.at)
+      outward = -vector.heading(F64(spot.inward))
+      start = spot.at + outward * 8.0
+      length = 10.0 + 20.0 * velocity.length()
+
+      // An arrow goes only on a leading edge, and only where it won't lie over the cat.
+      if velocity.dot(outward) < 0.3 or cat.depth_of(start + velocity * length) > -8.0 { continue }
+      <path
+        class="arrow"
+        transform={svg_text.transform(start, velocity.degrees())}
+        d="M0 0H{length.to_fixed(1)}m-6-5 6 5-6 5"
+      />
+    }
+    if glide.pivot() is some(pivot) {
+      <g class="pivot" transform={svg_text.transform(pivot, 0.0)}>
+        <circle r="12"/>
+        <path d="M-6 0H6M0-6V6"/>
+      </g>
+    }
+  </g>
+}

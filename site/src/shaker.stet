@@ -1,0 +1,59 @@
+// Chooses one of the escapes that are left, and acts it out.
+import math { pi }
+import ./bench
+import ./hold { Jolt }
+import ./vector
+import ./wiggle { Glide, Wiggle }
+
+const swing_ms = 1100.0
+const rest = 300ms
+
+var asked: Jolt? = none
+
+// How far through her wiggle she is, from 0 at rest to 1 at its furthest.
+var swing = 0.0
+
+pub live shown_jolt = choose_jolt()
+pub live glide = if @shown_jolt is some(jolt) { glide_from(jolt) } else { none }
+
+// She keeps still while a wedge is in hand, so that there's something to aim at.
+pub live acted = if bench.in_hand is none {
+  @glide.map(way => Wiggle(bench.packing, way))
+} else {
+  none
+}
+
+pub live travel = @swing * F64(@acted?.travel else 0)
+
+pub fn ask(jolt: Jolt) { @asked = jolt }
+
+// This is the jolt that the player asked to see, for as long as it's loose, or else the loosest.
+fn choose_jolt() -> Jolt? {
+  loose = Jolt.all.filter(jolt => bench.packing.escape(jolt) is not none)
+  if @asked is some(jolt) and loose.has(jolt) { return jolt }
+  loose.max_by(jolt => vector.rounded(wiggle.looseness(bench.packing, jolt) * 100.0))
+}
+
+fn glide_from(jolt: Jolt) -> Glide? { Glide(bench.packing, try bench.packing.escape(jolt)) }
+
+task act_out {
+  run while @acted is not none
+  restart on @acted
+
+  loop {
+    @swing = 0.0
+    await sleep(rest)
+    await swing_once()
+    if Window.matches_media("(prefers-reduced-motion: reduce)") { return }
+  }
+}
+
+fn swing_once() {
+  start = await Window.next_frame()
+  var share = 0.0
+  while share < 1.0 {
+    now = await Window.next_frame()
+    share = min((now - start) / swing_ms, 1.0)
+    @swing = (share * pi).sin().powi(2)
+  }
+}

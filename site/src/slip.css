@@ -1,0 +1,53 @@
+aside {
+  grid-area: slip;
+  align-self: start;
+  display: grid;
+  gap: 0.9rem;
+  padding: 1.4rem 1.2rem 1.2rem;
+  border-radius: 4px;
+  background:
+    repeating-linear-gradient(-45deg, var(--loose) 0 12px, #0000 0 20px, var(--cobalt) 0 32px, #0000 0 40px)
+      0 0 / 100% 7px no-repeat,
+    var(--paper);
+  box-shadow: 0 8px 24px #0006;
+  color: var(--ink);
+}
+
+h3 {
+  display: flex;
+  justify-content: space-between;
+  margin: 0 0 0.4rem;
+  font: 700 0.8rem var(--font-label);
+  letter-spacing: 0.06em;
+  text-transform: uppercase;
+}
+
+h3 span { color: var(--faded-ink); font-weight: 400; letter-spacing: 0; text-transform: none }
+p { margin: 0 }
+
+/* It has room for its longest message, so that nothing below it moves during a drag. */
+.verdict { align-content: center; min-height: 5.6rem; padding: 0.4rem 0.9rem; border-radius: 6px; background: #f8e0d5 }
+.verdict strong { color: var(--loose); font: italic 700 1.45rem var(--font-heading) }
+.verdict p { line-height: 1.3 }
+.verdict.held { background: #d9eedc }
+.verdict.held strong { color: var(--held) }
+
+.jolts { display: grid; grid-template-columns: repeat(6, 1fr); gap: 0.45rem }
+
+.jolt {
+  position: relative;
+  isolation: isolate;
+  display: grid;
+  place-content: center;
+  height: 2.75rem;
+  overflow: hidden;
+  border: 1px solid #d9998a;
+  border-radius: 6px;
+  background: white;
+  color: var(--loose);
+  font-size: 1.2rem;
+}
+
+.jolt[aria-pressed=true] { border-color: var(--loose); box-shadow: 0 0 0 2px var(--loose) }
+.jolt:disabled { border-color: var(--held); background: var(--held); color: white; opacity: 1 }
+.level { position: absolute; inset: auto 0 0; z-index: -1; min-height: 2px; background: #f7c3b2 }

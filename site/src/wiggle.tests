@@ -1,0 +1,73 @@
+import random
+import ./cat { Cat }
+import ./poses { Pose }
+import ./wedge { Wedge }
+
+test "a glide turns about its pivot" {
+  glide = Glide { velocity: Vector { y: -1.0 }, spin: 0.01 }
+  expect glide.pivot() == Vector { x: 100.0 }
+  expect glide.carry(Vector {}, 157.08).distance_to(Vector { x: 100.0, y: -100.0 }) < 0.01
+}
+
+test "a wedge rocks only if she would otherwise brush its tip" {
+  // The speeds allow for the twist that a tilted wedge gives her, by levers of 79 and 131.
+  (jolt, tilt, rocking, speed) = each(
+    (Jolt.right, 0, 0, 1.0),
+    (Jolt.right, 30, 0, 1.0),
+    (Jolt.right, -30, 0, 0.905),
+    (Jolt.down, 30, 1, 0.796),
+  )
+  var parcel = Parcel(Cat(:sitting), 1)
+  expect parcel.put(0, Wedge { spot: parcel.cat.nearest_spot(Vector { x: 30.0, y: 210.0 }), tilt })
+    is none
+  motion = parcel.escape(jolt) else panic("one wedge can't hold her")
+  wiggle = Wiggle(parcel, Glide(parcel, motion))
+  expect wiggle.rocking.size == rocking and wiggle.travel == longest_travel
+  expect looseness(parcel, jolt).is_near(speed, 0.001)
+}
+
+// How far a point is inside a polygon, worked out from its sides with none of the game's geometry.
+fn depth_in(polygon: [Vector], point: Vector) -> F64 {
+  var is_inside = false, nearest = F64.infinity()
+  for i, from in polygon {
+    side = polygon[(i + 1) % polygon.size] - from
+    across = (point.y - from.y) / side.y
+    is_level = (from.y > point.y) != (polygon[(i + 1) % polygon.size].y > point.y)
+    if is_level and point.x < from.x + across * side.x { is_inside = not is_inside }
+    along = ((point - from).dot(side) / side.dot(side)).clamp(0.0, 1.0)
+    nearest = min(nearest, point.distance_to(from + side * along))
+  }
+
+  if is_inside { nearest } else { 0.0 }
+}
+
+fn expect_no_overlap(parcel: Parcel, wiggle: Wiggle, travel: F64) {
+  outline = parcel.cat.spots.map(spot => wiggle.glide.carry(spot.at, travel))
+  for wedge in parcel.placed() {
+    corners = wiggle.stance(wedge.stance(parcel.cat), travel).corners()
+
+    // The line that's drawn around her reaches 1.5 to each side of her outline.
+    for corner in corners { expect depth_in(outline, corner) < 1.5 }
+    for point in outline { expect depth_in(corners, point) < 1.5 }
+  }
+}
+
+test "every wiggle goes far enough to see, and never overlaps a wedge" {
+  set_time_limit(120s)
+  cat = Cat(each(Pose.all))
+  var rng = random.new(1)
+  for _ in 0..40 {
+    var parcel = Parcel(cat, 6)
+    for slot in 0..6 {
+      _ = parcel.put(slot, Wedge { spot: rng.below(cat.spots.size) }.turned(rng.between(-40, 40)))
+    }
+
+    for motion in Jolt.all.filter_map(jolt => parcel.escape(jolt)) {
+      wiggle = Wiggle(parcel, Glide(parcel, motion))
+      expect wiggle.travel >= 3
+      for share in [0.23, 0.61, 1.0] {
+        expect_no_overlap(parcel, wiggle, F64(wiggle.travel) * share)
+      }
+    }
+  }
+}
