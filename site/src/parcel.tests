@@ -62,5 +62,5 @@ test "whatever is tried, the wedges stay in the box and apart" (pose: Pose, move
     expect not stances[..i].any(other => other.overlaps(stance))
   }
 
-  if parcel.passes() { expect stances.size >= 4 }
+  if stances.size < 4 { expect not parcel.passes() }
 }
