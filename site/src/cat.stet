@@ -1,12 +1,22 @@
 // One cat, as she lies in her box.
-import ./outline { Spot }
+import ./outline { Corner, Spot }
 import ./poses { Pose }
 import ./vector { Vector }
 
-pub data Cat { pose: Pose, spots: List<Spot> }
+const crack_reach = 11
 
-pub fn Cat.new(pose: Pose) -> Cat {
-  Cat { pose, spots: outline.spots_around(poses.sketch(pose).corners()) }
+// The spots have already been turned by `angle`.
+pub data Cat { pose: Pose, angle: Int, spots: List<Spot> }
+
+pub fn Cat.new(pose: Pose, angle: Int = 0) -> Cat {
+  corners = poses.sketch(pose).corners()
+  turned = corners.map(corner => Corner { ..corner, at: corner.at.turned(F64(angle)) })
+  Cat { pose, angle, spots: outline.spots_around(turned) }
+}
+
+// Makes a spot fragile, along with its neighbors on each side.
+pub fn Cat.crack(edit self, middle: Int) {
+  for steps in -crack_reach..=crack_reach { @spots[@spot_after(middle, steps)].part = :crack }
 }
 
 pub fn Cat.nearest_spot(self, point: Vector) -> Int {

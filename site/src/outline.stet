@@ -4,7 +4,7 @@ import ./vector { Vector }
 const spacing = 3.0
 const smoothing_rounds = 4
 
-pub type Part = body | ear | tail | paw
+pub type Part = body | ear | tail | paw | crack
 
 pub data Corner { at: Vector, part: Part }
 
