@@ -26,3 +26,7 @@ body {
     linear-gradient(90deg, #ffffff0b 1px, transparent 0) 0 0 / 2rem 2rem,
     radial-gradient(ellipse at 45% 40%, #24505b, var(--mat) 80%);
 }
+
+@media (prefers-reduced-motion: reduce) {
+  * { animation: none !important; transition: none !important }
+}

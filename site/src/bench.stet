@@ -1,6 +1,7 @@
 // The parcel that's being packed, and what the player's hands are doing to it.
 import ./cat { Cat }
 import ./drag { Drag }
+import ./orders { Order }
 import ./parcel { Parcel }
 import ./vector { Vector }
 import ./wording
@@ -12,6 +13,7 @@ var complaint: Text? = none
 
 pub var in_hand: Drag? = none
 pub var selected: Int? = none
+pub var is_sealed = false
 
 // During a drag, the whole page shows what letting go would do.
 pub live packing = if @in_hand is some(held) { held.dropped(@settled) } else { @settled }
@@ -25,7 +27,31 @@ pub live notice: Text? = if @hand_refusal is some(refusal) {
   @complaint
 }
 
+pub fn start(order: Order) {
+  let_go()
+  @settled = Parcel(order.cat, order.terms.dealt)
+  @is_sealed = false
+}
+
+// Abandons any drag, and leaves no wedge selected.
+pub fn let_go() {
+  @in_hand = none
+  @selected = none
+  @complaint = none
+}
+
+// Closes the box if the parcel passes, and returns whether it did.
+pub fn seal() -> Bool {
+  let_go()
+  @is_sealed = @settled.passes()
+  if not @is_sealed { @complaint = wording.still_loose }
+  @is_sealed
+}
+
+pub fn unseal() { @is_sealed = false }
+
 pub fn press(pointer: Int, at: Vector) {
+  if @is_sealed { return }
   if @in_hand is not none and pointer != @pointer_id { return }
   @pointer_id = pointer
   @in_hand = drag.begin(@settled, @selected, at)

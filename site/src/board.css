@@ -17,3 +17,8 @@
   text-align: center;
   pointer-events: none;
 }
+
+.parcel { animation: arrive 0.4s ease-out }
+.stage.leaving { translate: -4rem 0; opacity: 0; transition: 0.35s ease-in; pointer-events: none }
+
+@keyframes arrive { from { translate: 4rem 0; opacity: 0 } }

@@ -1,10 +1,12 @@
 // The picture that the game is played on.
 import ./bench
-import ./carton { Carton }
+import ./carton { Carton, Lid }
 import ./escape_marks { EscapeMarks }
-import ./figurine { Figurine, Glazes, Mood }
+import ./figurine { Cracks, Figurine, Glazes, Mood }
+import ./label { Label }
 import ./pieces { Tray, Wedges }
 import ./shaker
+import ./shop
 import ./svg_text
 import ./vector { Vector }
 
@@ -16,7 +18,7 @@ fn point_of(event: PointerEvent) -> Vector {
 }
 
 pub view Board() {
-  <div class="stage">
+  <div class="stage" class.leaving={shop.change_order.running}>
     <svg
       id="board"
       class.dragging={bench.in_hand is not none}
@@ -30,10 +32,14 @@ pub view Board() {
     >
       <Glazes/>
       <Tray/>
-      <Carton/>
-      <CatInBox/>
+      <g class="parcel" key={shop.order.number}>
+        <Carton is_closed={bench.is_sealed}/>
+        <CatInBox/>
+      </g>
       <Wedges/>
+      if bench.is_sealed { <Lid/> }
     </svg>
+    if bench.is_sealed { <Label/> }
     <div class="notice" role="alert">
       if bench.notice is some(notice) { <p>{notice}</p> }
     </div>
@@ -41,12 +47,14 @@ pub view Board() {
 }
 
 view CatInBox() {
+  live cat = bench.packing.cat
   live shift = shaker.glide?.carry(Vector {}, shaker.travel) else Vector {}
   live twist = shaker.glide?.degrees(shaker.travel) else 0.0
 
   <g id="cat" transform={svg_text.transform(@shift, @twist)}>
-    <Figurine pose={bench.packing.cat.pose} mood={mood()}/>
-    if shaker.glide is some(glide) { <EscapeMarks cat={bench.packing.cat} glide={glide}/> }
+    <Figurine pose={@cat.pose} angle={@cat.angle} mood={mood()}/>
+    <Cracks cat={@cat}/>
+    if shaker.glide is some(glide) { <EscapeMarks cat={@cat} glide={glide}/> }
   </g>
 }
 

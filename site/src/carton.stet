@@ -4,8 +4,8 @@ import ./foam { box }
 const wall = 16.0
 const flap = 36.0
 
-pub view Carton() {
-  <g aria-hidden="true">
+pub view Carton(is_closed: Bool) {
+  <g class.closed={is_closed} aria-hidden="true">
     <defs>
       <pattern id="flutes" width="12" height="12" patternUnits="userSpaceOnUse">
         <rect class="flute" width="5" height="12"/>
@@ -35,7 +35,27 @@ view Side(angle: Int, half_length: F64, distance: F64, words: Str) {
       class.shaded={angle == 0 or angle == 270}
       d="M{-@end} 0H{@end}L{half_length} {wall}H{-half_length}Z"
     />
-    <path class="flap" d="M{-@end} 0H{@end}l-12 {-flap}H{12.0 - @end}Z"/>
-    <text class="print" y="-12">{words}</text>
+    <g class="open-flap">
+      <path class="flap" d="M{-@end} 0H{@end}l-12 {-flap}H{12.0 - @end}Z"/>
+      <text class="print" y="-12">{words}</text>
+    </g>
+  </g>
+}
+
+// The flaps fold shut, and a strip of tape runs along the join.
+pub view Lid() {
+  (width, height) = (box.x + wall, box.y + wall)
+
+  <g aria-hidden="true">
+    for angle in [0, 180] {
+      <g transform="rotate({angle}) translate(0 {-height})">
+        <g class="lid">
+          <rect class="flap" x={-width} width={width * 2.0} height={height}/>
+          <rect x={-width} width={width * 2.0} height={height} fill="url(#flutes)"/>
+          <text class="print" y="76">"FRAGILE"</text>
+        </g>
+      </g>
+    }
+    <path class="tape" d="M{-width} 0H{width}" pathLength="1"/>
   </g>
 }

@@ -12,3 +12,5 @@
 .petal { fill: #a9c0ec; stroke: var(--cobalt); stroke-width: 1.5 }
 .collar { stroke-width: 11 }
 .studs { stroke: white; stroke-width: 3.5; stroke-dasharray: 0 11.5 }
+.seam { fill: none; stroke: #9a6710; stroke-width: 10; stroke-linejoin: round }
+.seam.bright { stroke: #f9d45f; stroke-width: 7 }

@@ -6,13 +6,13 @@ import ./svg_text
 
 pub type Mood = watchful | startled | content
 
-pub view Figurine(pose: Pose, mood: Mood) {
+pub view Figurine(pose: Pose, mood: Mood, angle: Int = 0) {
   live sketch = poses.sketch(pose)
   live cat = Cat(pose)
   live outline = path_through(@cat.spots) + "Z"
 
-  <g class="figurine">
-    <path class="shadow" d={@outline} transform="translate(5 7)"/>
+  <g class="figurine" transform="rotate({angle})">
+    <path class="shadow" d={@outline} transform="rotate({-angle}) translate(5 7) rotate({angle})"/>
     <path class="china" d={@outline} fill="url(#glaze)"/>
     <path class="brush" d={@sketch.brushwork}/>
     for i, flower in @sketch.flowers key i { <Sprig placement={flower}/> }
@@ -107,4 +107,22 @@ view Sprig(placement: Placement) {
     }
     <circle class="cobalt" r="6"/>
   </g>
+}
+
+// A crack has been mended with gold, along the outline and in a vein that runs in from it.
+pub view Cracks(cat: Frozen<Cat>) {
+  for i, stretch in cat.stretches() key i {
+    if stretch[0].part != :crack { continue }
+    middle = stretch[stretch.size / 2]
+    <g class="crack">
+      <path
+        class="gilding"
+        transform={svg_text.transform(middle.at, F64(middle.inward))}
+        d="M0-12 9-3 16-8 23 0 34-4 22 6 15-1 9 6 13 16 0 9Z"
+        fill="url(#gold)"
+      />
+      <path class="seam" d={path_through(stretch)}/>
+      <path class="seam bright" d={path_through(stretch)}/>
+    </g>
+  }
 }

@@ -51,3 +51,18 @@ p { margin: 0 }
 .jolt[aria-pressed=true] { border-color: var(--loose); box-shadow: 0 0 0 2px var(--loose) }
 .jolt:disabled { border-color: var(--held); background: var(--held); color: white; opacity: 1 }
 .level { position: absolute; inset: auto 0 0; z-index: -1; min-height: 2px; background: #f7c3b2 }
+
+h2 { margin: 0; color: var(--cobalt); font: 700 1.9rem/1.15 var(--font-heading) }
+.order { color: var(--faded-ink); font: 0.8rem var(--font-label) }
+.remark { color: var(--faded-ink); font: italic 1rem/1.3 var(--font-heading) }
+
+.gauge { position: relative; height: 0.8rem; border-radius: 1rem; background: #e7dec8 }
+.filled { height: 100%; border-radius: inherit; background: var(--gilt); transition: width 0.15s }
+.firm .filled { background: var(--held) }
+.goal { position: absolute; inset-block: -4px; width: 2px; background: var(--ink) }
+
+dl { display: grid; grid-template-columns: 1fr; gap: 0.3rem; margin: 0; font: 0.9rem var(--font-label) }
+dt, dd { margin: 0; color: inherit; font: inherit }
+.charge { display: flex; justify-content: space-between }
+.charge:last-child { padding-top: 0.4rem; border-top: 1px dashed var(--faded-ink); font-weight: 700 }
+.ship { min-height: 3rem; font-size: 1.1rem }

@@ -2,14 +2,35 @@
 import icons { Icon }
 import ./bench
 import ./hold { Jolt }
+import ./ledger
 import ./shaker
+import ./shop
 import ./wiggle
 import ./wording
 
+// The grip that fills the gauge. Four wedges can reach a little over 40.
+const full_gauge = 50
+
 pub view Slip() {
   <aside aria-label="Packing slip">
+    <hgroup>
+      <p class="order">"Order {shop.order.number}, to {shop.order.terms.city}"</p>
+      <h2>{shop.order.terms.name}</h2>
+      <p class="remark">{shop.order.terms.remark}</p>
+    </hgroup>
     <Verdict/>
     <ShakeTest/>
+    <GripGauge/>
+    <Charges/>
+    <button
+      class="ship"
+      class.primary={bench.packing.passes()}
+      disabled={bench.is_sealed}
+      on.click={shop.ship()}
+    >
+      <Icon name={icons.truck}/>
+      if bench.is_sealed { "Shipped" } else { "Ship her" }
+    </button>
   </aside>
 }
 
@@ -60,4 +81,33 @@ view JoltGauge(jolt: Jolt) {
       :clockwise => <Icon name={icons.rotate_cw}/>
     }
   </button>
+}
+
+view GripGauge() {
+  live firm_grip = shop.order.terms.firm_grip
+
+  <section class="grip" class.firm={shop.bill.is_firm}>
+    <h3>"Grip {shop.firmness} " <span>"{@firm_grip} earns a ${ledger.tip} tip"</span></h3>
+    <div class="gauge" aria-hidden="true">
+      <div class="filled" style.width="{min(100 * shop.firmness / full_gauge, 100)}%"></div>
+      <div class="goal" style.left="{100 * @firm_grip / full_gauge}%"></div>
+    </div>
+  </section>
+}
+
+view Charges() {
+  live bill = shop.bill
+
+  <dl>
+    <Charge amount={ledger.fee}>"Packing fee"</Charge>
+    <Charge amount={-@bill.foam_cost()}>
+      "{@bill.wedges.with_noun("wedge", "wedges")} at ${ledger.wedge_price}"
+    </Charge>
+    <Charge amount={@bill.earned_tip()}>"Tip"</Charge>
+    <Charge amount={@bill.profit()}>"You keep"</Charge>
+  </dl>
+}
+
+view Charge(amount: Int, children: view()) {
+  <div class="charge"><dt>children()</dt><dd>{wording.dollars(amount)}</dd></div>
 }

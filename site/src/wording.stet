@@ -1,8 +1,10 @@
 // Puts the game's findings into words.
+import ./ledger { Bill }
 import ./vector
 import ./wedge { Refusal }
 import ./wiggle { Glide }
 
+pub const still_loose = "She'd arrive in pieces! Block every escape first."
 pub const out_of_foam = "The tray is empty. Move a wedge that's already in the box."
 
 pub table refusal(reason: Refusal) -> Text {
@@ -27,4 +29,21 @@ pub fn escape(glide: Glide) -> Text {
   verb = if glide.spin == 0.0 { "slide" } else { "swing" }
   eighths = vector.rounded(glide.velocity.degrees() / 45.0)
   "She can {verb} {compass[eighths.floor_mod(8)]}."
+}
+
+// What it would take to earn another star.
+pub fn advice(bill: Bill, firm_grip: Int) -> Text {
+  if not bill.is_thrifty() {
+    return "Four wedges would be enough, and would earn another star."
+  }
+
+  if not bill.is_firm {
+    return "A grip of {firm_grip} would earn a tip and another star."
+  }
+
+  "She won't feel a thing."
+}
+
+pub fn dollars(amount: Int) -> Text {
+  if amount < 0 { "−${-amount}" } else { "${amount}" }
 }

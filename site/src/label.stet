@@ -1,0 +1,29 @@
+// The label on a parcel that has been shipped.
+import icons { Icon }
+import ./bench
+import ./shop
+import ./wording
+
+pub view Label() {
+  <section class="label" aria-label="Shipping label">
+    <p class="priority">"Priority post " <span>"No. {shop.order.number}"</span></p>
+    <h2>"{shop.order.terms.name} is off to {shop.order.terms.city}!"</h2>
+    <Stars count={shop.bill.stars()}/>
+    <p class="advice">
+      "You made ${shop.bill.profit()}. {wording.advice(shop.bill, shop.order.terms.firm_grip)}"
+    </p>
+    <div class="barcode"></div>
+    <footer>
+      <button on.click={bench.unseal()}>"Repack her"</button>
+      <button class="primary" autofocus on.click={shop.change_order(shop.order.number + 1)}>
+        "Next cat" <Icon name={icons.arrow_right}/>
+      </button>
+    </footer>
+  </section>
+}
+
+pub view Stars(count: Int) {
+  <span class="stars" role="img" aria-label="{count} of 3 stars">
+    for star in 0..3 { <span class.earned={star < count}>"★"</span> }
+  </span>
+}

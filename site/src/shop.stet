@@ -1,0 +1,35 @@
+// The order that's on the bench, and those that have been shipped.
+import storage
+import ./bench
+import ./grip
+import ./ledger { Bill, Ledger }
+import ./orders { Number, Order }
+
+live saved = storage.slot("ledger", Ledger())
+
+pub var order = Order(1)
+
+pub live books = @saved.value
+pub live firmness = grip.grip(bench.packing.pushes())
+pub live bill = Bill(bench.packing, @order.terms.firm_grip)
+
+task resume { take_order(@books.first_unshipped()) }
+
+fn take_order(number: Number) {
+  @order = Order(number)
+  bench.start(@order)
+}
+
+// The box that's on the bench slides away first.
+pub action change_order(number: Number) {
+  restart if running
+
+  await sleep(400ms)
+  take_order(number)
+}
+
+pub fn ship() {
+  if not bench.seal() { return }
+  (number, parcel, firm_grip) = (@order.number, bench.packing, @order.terms.firm_grip)
+  @saved.change(it => it.ship(number, parcel, firm_grip))
+}

@@ -1,0 +1,61 @@
+import test_tabs { BrowserTab, css, open_tab, wait }
+import ./player { click_at, pack_sitting_cat, tally }
+
+with test_tabs
+
+fn charges(tab: BrowserTab) -> Text { tab.texts(css(".charge dd")).join(" ") }
+
+test "a loose cat isn't shipped" {
+  tab = open_tab("/")
+  tab.click("Ship her")
+  expect tab.is_visible("She'd arrive in pieces! Block every escape first.")
+  expect tab.count(css(".label")) == 0 and tab.stored(:local, "ledger") is none
+}
+
+test "the bill charges for each wedge, and adds the tip once the grip is firm" {
+  tab = open_tab("/")
+  expect charges(tab) == "$20 $0 $0 $20"
+  click_at(tab, -100, 215)
+  expect charges(tab) == "$20 −$3 $0 $17" and tab.is_visible("1 wedge at $3")
+  expect tab.texts(css(".grip h3")) == ["Grip 0 15 earns a $4 tip"]
+  pack_sitting_cat(tab)
+  expect charges(tab) == "$20 −$12 $4 $12"
+}
+
+test "a held cat is shipped, and the next comes in a new pose with fresh wedges" {
+  tab = open_tab("/")
+  first_outline = tab.attribute(css("#cat .rim"), "d")
+  pack_sitting_cat(tab)
+  tab.click("Ship her")
+  wait(1.3s)
+  expect tab.is_visible("Duchess is off to Portland!") and tab.is_disabled("Shipped")
+  expect tab.is_visible("You made $12. She won't feel a thing.")
+  expect tab.count(css(".label .earned")) == 3
+  tab.press("enter")
+  tab.press("enter")
+  wait(500ms)
+  expect tab.is_visible("Order 2, to Santa Fe") and tally(tab) == "0 + 6"
+  expect tab.attribute(css("#cat .rim"), "d") != first_outline
+  tab.reload()
+  expect tab.is_visible("Order 2, to Santa Fe")
+}
+
+test "a cat can be repacked with her wedges as they were, even if nothing can be saved" {
+  tab = open_tab("/")
+  tab.set_storage_full(true)
+  pack_sitting_cat(tab)
+  click_at(tab, -168, 130)
+  tab.click("Ship her")
+  wait(1.3s)
+  expect tab.is_visible("You made $9. Four wedges would be enough, and would earn another star.")
+  expect tab.count(css(".label .earned")) == 2
+  tab.press_in("Repack her", "enter")
+  expect tally(tab) == "5 + 1" and tab.is_enabled("Ship her")
+}
+
+test "a record that can't be read starts from the first order" {
+  tab = open_tab("/")
+  tab.store(:local, "ledger", "smashed")
+  tab.reload()
+  expect tab.is_visible("Order 1, to Portland")
+}
