@@ -1,5 +1,6 @@
 import widgets/tooltips
 import ./board { Board }
+import ./shelf { Shelf }
 import ./slip { Slip }
 
 view Page() {
@@ -7,6 +8,7 @@ view Page() {
     <header><h1>"Pack the China Cat"</h1></header>
     <div class="bench"><Board/></div>
     <Slip/>
+    <Shelf/>
     <tooltips.Tooltips/>
   </main>
 }

@@ -1,5 +1,5 @@
 // Plays the page as a person would, and reads back what it draws.
-import test_tabs { BrowserTab, css }
+import test_tabs { BrowserTab, css, open_blank_tab }
 import ./foam { Stance }
 import ./vector { Vector }
 
@@ -38,4 +38,13 @@ pub fn is_wedge_at(tab: BrowserTab, slot: Int, x: F64, y: F64) -> Bool {
 // This puts two wedges under the first cat, and one on each shoulder.
 pub fn pack_sitting_cat(tab: BrowserTab) {
   for (x, y) in [(-100.0, 215.0), (40.0, 215.0), (-125.0, 0.0), (65.0, 0.0)] { click_at(tab, x, y) }
+}
+
+// Opens the page for someone who has shipped the earlier orders, each with four wedges and no tip.
+pub fn open_at_order(number: Int) -> BrowserTab {
+  bills = List.filled_by(number - 1, i => "[{i + 1}," + `{"wedges":4,"is_firm":false}]`)
+  tab = open_blank_tab()
+  tab.store(:local, "ledger", `{"best":[` + bills.join(",") + `]}`)
+  tab.visit("/")
+  tab
 }

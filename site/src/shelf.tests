@@ -1,0 +1,40 @@
+import test_tabs { css, open_tab, wait }
+import ./player { click_at, open_at_order, pack_sitting_cat, tally }
+
+with test_tabs
+
+test "shipping fills in the shelf, in another tab too, and a worse try takes nothing away" {
+  other = open_tab("/")
+  tab = open_tab("/")
+  expect tab.is_disabled("Order 2, Biscuit, 0 stars")
+  pack_sitting_cat(tab)
+  pack_sitting_cat(other)
+  click_at(other, -168, 130)
+  tab.click("Ship her")
+  other.click("Ship her")
+  for each_tab in [tab, other] {
+    expect each_tab.texts(css(".takings")) == ["Earned $12"]
+    expect each_tab.count(css(".niche .earned")) == 3
+    expect each_tab.is_enabled("Order 2, Biscuit, 0 stars")
+    expect each_tab.is_disabled("Order 3, Noodle, 0 stars")
+  }
+}
+
+test "choosing the cat that's on the bench leaves her wedges alone" {
+  tab = open_tab("/")
+  click_at(tab, 40, 215)
+  tab.click("Order 1, Duchess, 0 stars")
+  wait(500ms)
+  expect tally(tab) == "1 + 5"
+}
+
+test "after six orders come the antiques, and the earlier cats can still be reached" {
+  tab = open_at_order(7)
+  expect tab.count(css("#cat .crack")) == 3 and tab.is_disabled("Later orders")
+  expect tab.texts(css(".takings")) == ["Earned $48"]
+  tab.click("Earlier orders")
+  tab.click("Order 5, Hex, 2 stars")
+  wait(500ms)
+  expect tab.is_visible("Order 5, to Salem") and tally(tab) == "0 + 4"
+  expect tab.count(css("#cat .crack")) == 0
+}
