@@ -27,6 +27,11 @@ body {
     radial-gradient(ellipse at 45% 40%, #24505b, var(--mat) 80%);
 }
 
+.on-mat { border: 0; background: #ffffff1f; color: var(--chalk) }
+.on-mat:enabled:hover { background: #ffffff38 }
+.on-mat:disabled { opacity: 0.35 }
+.on-mat:focus-visible, .niche:focus-visible { outline: 2px solid var(--chalk) }
+
 @media (prefers-reduced-motion: reduce) {
   * { animation: none !important; transition: none !important }
 }

@@ -2,11 +2,12 @@ import widgets/tooltips
 import ./board { Board }
 import ./shelf { Shelf }
 import ./slip { Slip }
+import ./tools { Toolbar }
 
 view Page() {
-  <main class="light">
+  <main class="light" on.keydown={tools.press_key(event)}>
     <header><h1>"Pack the China Cat"</h1></header>
-    <div class="bench"><Board/></div>
+    <div class="bench"><Board/><Toolbar/></div>
     <Slip/>
     <Shelf/>
     <tooltips.Tooltips/>

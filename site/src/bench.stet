@@ -1,9 +1,11 @@
 // The parcel that's being packed, and what the player's hands are doing to it.
+import extra/undo
 import ./cat { Cat }
 import ./drag { Drag }
 import ./orders { Order }
 import ./parcel { Parcel }
 import ./vector { Vector }
+import ./wedge { Wedge }
 import ./wording
 
 // This is the parcel as it was when a wedge was last let go.
@@ -14,6 +16,7 @@ var complaint: Text? = none
 pub var in_hand: Drag? = none
 pub var selected: Int? = none
 pub var is_sealed = false
+pub var history = undo.History<Parcel>.new()
 
 // During a drag, the whole page shows what letting go would do.
 pub live packing = if @in_hand is some(held) { held.dropped(@settled) } else { @settled }
@@ -31,13 +34,18 @@ pub fn start(order: Order) {
   let_go()
   @settled = Parcel(order.cat, order.terms.dealt)
   @is_sealed = false
+  @history.clear()
 }
 
-// Abandons any drag, and leaves no wedge selected.
-pub fn let_go() {
+// Abandons any drag, and whatever was said about the last one.
+pub fn interrupt() {
   @in_hand = none
-  @selected = none
   @complaint = none
+}
+
+pub fn let_go() {
+  interrupt()
+  @selected = none
 }
 
 // Closes the box if the parcel passes, and returns whether it did.
@@ -67,7 +75,7 @@ pub fn move(pointer: Int, at: Vector) {
 pub fn release(pointer: Int) {
   if pointer != @pointer_id or @in_hand is none { return }
   @complaint = @notice
-  @settled = @packing
+  settle(@packing)
   @in_hand = none
 }
 
@@ -81,4 +89,44 @@ task forget_drag_on_blur {
     await Window.wait_for(["blur"])
     @in_hand = none
   }
+}
+
+pub fn select(slot: Int) {
+  if @in_hand is none { @selected = slot }
+}
+
+pub fn add() {
+  slot = @settled.spare() else return
+  @selected = slot
+  if @settled.next_opening(slot, Wedge { spot: 0 }, 1) is some(wedge) { put(slot, wedge) }
+}
+
+pub fn slide(steps: Int) {
+  (some(slot), some(wedge)) = (@selected, @selected_wedge) else return
+  if @settled.next_opening(slot, wedge, steps) is some(moved) { put(slot, moved) }
+}
+
+pub fn turn(degrees: Int) {
+  (some(slot), some(wedge)) = (@selected, @selected_wedge) else return
+  put(slot, wedge.turned(degrees))
+}
+
+fn put(slot: Int, wedge: Wedge) {
+  var changed = @settled
+  @complaint = changed.put(slot, wedge).map(wording.refusal)
+  settle(changed)
+}
+
+pub fn remove() {
+  var changed = @settled
+  changed.take_back(@selected else return)
+  settle(changed)
+}
+
+pub fn clear() { settle(Parcel(@settled.cat, @settled.dealt)) }
+pub fn step_back() { @history.undo(edit @settled) }
+pub fn step_forward() { @history.redo(edit @settled) }
+
+fn settle(take changed: Parcel) {
+  if changed.slots != @settled.slots { @history.record(replace(edit @settled, changed)) }
 }

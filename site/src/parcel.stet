@@ -59,6 +59,16 @@ pub fn Parcel.refusal(self, slot: Int, wedge: Wedge) -> Refusal? {
   wedge.refusal(@cat, others.placed())
 }
 
+// The first place where a wedge fits, going around the cat by so many spots at a time.
+pub fn Parcel.next_opening(self, slot: Int, from: Wedge, stride: Int) -> Wedge? {
+  for strides in 1..=@cat.spots.size {
+    moved = Wedge { ..from, spot: @cat.spot_after(from.spot, strides * stride) }
+    if @refusal(slot, moved) is none { return moved }
+  }
+
+  none
+}
+
 // Sets a slot's wedge against the cat, from the tray or from wherever it was.
 pub fn Parcel.put(edit self, slot: Int, wedge: Wedge) -> Refusal? {
   claim if result is none {

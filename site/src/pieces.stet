@@ -6,6 +6,7 @@ import ./shaker
 import ./svg_text
 import ./vector { Vector }
 import ./wedge { Wedge, max_tilt }
+import ./wording
 
 const shape = "M0 0L{-length} {half_width}V{-half_width}Z"
 
@@ -37,6 +38,7 @@ fn stance_of(slot: Int) -> Stance {
 
 view Piece(slot: Int, stance: Stance) {
   live is_in_hand = bench.in_hand?.slot == slot
+  live whereabouts = wording.whereabouts(bench.packing.cat, bench.packing.slots[slot])
 
   <g
     id="wedge-{slot}"
@@ -44,6 +46,10 @@ view Piece(slot: Int, stance: Stance) {
     class.selected={bench.selected == slot and bench.selected_wedge is not none}
     class.refused={@is_in_hand and bench.hand_refusal is not none}
     transform={svg_text.transform(stance.tip, stance.angle)}
+    role="img"
+    aria-label="Wedge {slot + 1}, {@whereabouts}"
+    tabindex={if bench.packing.slots[slot] is none or bench.is_sealed { -1 } else { 0 }}
+    on.focus={bench.select(slot)}
   >
     <path class="halo" d={shape}/>
     <path class="foam" d={shape}/>

@@ -23,7 +23,7 @@ pub view Shelf() {
       <p class="takings">"Earned " <strong>{wording.dollars(shop.books.takings())}</strong></p>
       if shop.books.first_unshipped() > shelf_size {
         <button
-          class="icon small"
+          class="icon small on-mat"
           aria-label="Earlier orders"
           disabled={@first == 1}
           on.click={@first -= shelf_size}
@@ -31,7 +31,7 @@ pub view Shelf() {
           <Icon name={icons.chevron_left}/>
         </button>
         <button
-          class="icon small"
+          class="icon small on-mat"
           aria-label="Later orders"
           disabled={@first + shelf_size > shop.books.first_unshipped()}
           on.click={@first += shelf_size}

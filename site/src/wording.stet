@@ -1,7 +1,8 @@
 // Puts the game's findings into words.
+import ./cat { Cat }
 import ./ledger { Bill }
 import ./vector
-import ./wedge { Refusal }
+import ./wedge { Refusal, Wedge }
 import ./wiggle { Glide }
 
 pub const still_loose = "She'd arrive in pieces! Block every escape first."
@@ -27,9 +28,15 @@ pub fn escape(glide: Glide) -> Text {
   }
 
   verb = if glide.spin == 0.0 { "slide" } else { "swing" }
-  eighths = vector.rounded(glide.velocity.degrees() / 45.0)
-  "She can {verb} {compass[eighths.floor_mod(8)]}."
+  "She can {verb} {direction(glide.velocity.degrees())}."
 }
+
+pub fn whereabouts(cat: Cat, slot: Wedge?) -> Text {
+  wedge = slot else return "in the tray"
+  "pushing {direction(wedge.stance(cat).angle)}"
+}
+
+fn direction(degrees: F64) -> Text { compass[vector.rounded(degrees / 45.0).floor_mod(8)] }
 
 // What it would take to earn another star.
 pub fn advice(bill: Bill, firm_grip: Int) -> Text {

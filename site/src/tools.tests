@@ -1,0 +1,68 @@
+import test_tabs { css, open_tab, wait }
+import ./player { carry, click_at, drawn, is_wedge_at, pack_sitting_cat, tally }
+
+with test_tabs
+
+test "the keys move, turn and remove the wedge that has the focus" {
+  tab = open_tab("/")
+  click_at(tab, 30, 215)
+  click_at(tab, -125, 0)
+  tab.press_in(css("#wedge-0"), "right")
+  expect is_wedge_at(tab, 0, 21, 210)
+  for key in ["left", "left", "down", "down", "up"] { tab.press(key) }
+
+  expect is_wedge_at(tab, 0, 39, 210) and drawn(tab, "#wedge-0").angle == -85.0
+  tab.press(each("delete", "backspace"))
+  expect is_wedge_at(tab, 0, -160, 366) and tally(tab) == "1 + 5"
+}
+
+test "a wedge that's moved by the keys hops over her ear" {
+  tab = open_tab("/")
+  tab.press("n")
+  expect drawn(tab, "#wedge-0").tip.y < -170.0
+  for _ in 0..8 { tab.click("Move clockwise around her") }
+
+  tip = drawn(tab, "#wedge-0").tip
+  expect tip.x > 0.0 and tip.y > -150.0
+}
+
+test "wedges are added until the tray is empty, and clearing them can be undone and redone" {
+  tab = open_tab("/")
+  expect tab.is_disabled("Undo") and tab.is_disabled("Put the wedge back")
+  for placed in 1..=6 {
+    tab.click("Add a wedge")
+    expect tally(tab) == "{placed} + {6 - placed}"
+  }
+
+  expect tab.is_disabled("Add a wedge")
+  tab.click("Put every wedge back")
+  expect tally(tab) == "0 + 6"
+  tab.press("ctrl+z")
+  tab.click("Undo")
+  expect tally(tab) == "5 + 1"
+  tab.click("Redo")
+  expect tally(tab) == "6 + 0"
+}
+
+test "a key that's pressed in the middle of a drag abandons it" {
+  (key, after) = each(("escape", "1 + 5"), ("ctrl+z", "0 + 6"), ("delete", "1 + 5"))
+  tab = open_tab("/")
+  click_at(tab, 30, 215)
+  carry(tab, (-96, 405), (-125, 0))
+  expect tally(tab) == "2 + 4"
+  tab.press(key)
+  tab.pointer_up()
+  expect tally(tab) == after
+}
+
+test "Undo can't reach into a sealed box, or bring back the last cat" {
+  tab = open_tab("/")
+  pack_sitting_cat(tab)
+  tab.click("Ship her")
+  tab.press("ctrl+z")
+  click_at(tab, -30, 215)
+  expect tally(tab) == "4 + 2"
+  tab.press_in("Next cat", "enter")
+  wait(500ms)
+  expect tab.is_disabled("Undo") and tab.is_enabled("Add a wedge")
+}
