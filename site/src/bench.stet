@@ -15,6 +15,8 @@ var complaint: Text? = none
 
 pub var in_hand: Drag? = none
 pub var selected: Int? = none
+pub var hints: List<Wedge> = []
+pub var unseen_hints: List<Wedge> = []
 pub var is_sealed = false
 pub var history = undo.History<Parcel>.new()
 
@@ -35,6 +37,8 @@ pub fn start(order: Order) {
   @settled = Parcel(order.cat, order.terms.dealt)
   @is_sealed = false
   @history.clear()
+  @hints = []
+  @unseen_hints = order.plan
 }
 
 // Abandons any drag, and whatever was said about the last one.
@@ -62,7 +66,7 @@ pub fn press(pointer: Int, at: Vector) {
   if @is_sealed { return }
   if @in_hand is not none and pointer != @pointer_id { return }
   @pointer_id = pointer
-  @in_hand = drag.begin(@settled, @selected, at)
+  @in_hand = drag.begin(@settled, @selected, at).map(begun => Drag { ..begun, hints: @hints })
   @selected = @in_hand?.slot
   is_out_of_foam = @in_hand is none and drag.is_by_outline(@settled, at)
   @complaint = if is_out_of_foam { wording.out_of_foam } else { none }
@@ -121,6 +125,10 @@ pub fn remove() {
   var changed = @settled
   changed.take_back(@selected else return)
   settle(changed)
+}
+
+pub fn show_hint() {
+  if @unseen_hints.pop() is some(hint) { @hints.push(hint) }
 }
 
 pub fn clear() { settle(Parcel(@settled.cat, @settled.dealt)) }

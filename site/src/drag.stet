@@ -11,6 +11,7 @@ pub const knob_distance = foam.length + 26.0
 const middle_distance = foam.length * 0.6
 const grab_range = 38.0
 const snap_range = 75.0
+const hint_range = 36
 
 // A wedge doesn't jump when it's picked up, but drifts under the pointer over this distance.
 const drift_distance = 160.0
@@ -18,7 +19,8 @@ const drift_distance = 160.0
 pub type Grasp = carry(to_tip: Vector) | turn(wedge: Wedge)
 pub type Aim = against(wedge: Wedge) | adrift(stance: Stance)
 
-pub data Drag { slot: Int, grasp: Grasp, start: Vector, at: Vector }
+// A wedge that's carried close to one of the `hints` takes its exact place and tilt.
+pub data Drag { slot: Int, grasp: Grasp, start: Vector, at: Vector, hints: List<Wedge> = [] }
 
 pub fn resting_stance(parcel: Parcel, slot: Int) -> Stance {
   if parcel.slots[slot] is some(wedge) { return wedge.stance(parcel.cat) }
@@ -72,6 +74,11 @@ pub fn Drag.aim(self, parcel: Parcel) -> Aim {
 
 fn Drag.carried(self, parcel: Parcel, to_tip: Vector) -> Aim {
   tip = @at + to_tip * max(0.0, 1.0 - @at.distance_to(@start) / drift_distance)
+  nearest_hint = @hints.min_by(hint => distance_to_hint(parcel, hint, tip))
+  if nearest_hint is some(hint) and distance_to_hint(parcel, hint, tip) < hint_range {
+    return :against(hint)
+  }
+
   if parcel.cat.depth_of(tip) > -snap_range {
     spot = parcel.cat.nearest_spot(tip)
     return :against(Wedge { spot, tilt: parcel.slots[@slot]?.tilt else 0 })
@@ -79,6 +86,10 @@ fn Drag.carried(self, parcel: Parcel, to_tip: Vector) -> Aim {
 
   angle = (-@at).degrees()
   :adrift(Stance { tip: @at + vector.heading(angle) * middle_distance, angle })
+}
+
+fn distance_to_hint(parcel: Parcel, hint: Wedge, point: Vector) -> Int {
+  vector.rounded(hint.stance(parcel.cat).behind(foam.length * 0.4).distance_to(point))
 }
 
 pub fn Drag.stance(self, parcel: Parcel) -> Stance {

@@ -7,6 +7,7 @@
 .pores { stroke: #0d4d40; stroke-width: 2.4; stroke-linecap: round; opacity: 0.25 }
 .pin { fill: #f4f6f7; stroke: #44565c; stroke-width: 2 }
 .halo { stroke: #0000001f; stroke-width: 8; stroke-linejoin: round }
+.hint { fill: #ffffff30; stroke: white; stroke-width: 2; stroke-dasharray: 6 5 }
 .selected .halo { stroke: white }
 .refused .foam { fill: #ff8f7a; stroke: var(--loose) }
 

@@ -26,6 +26,15 @@ pub view Wedges() {
       <path class="pores" d="M3 3h.1M11 5h1M6 10v.6M14 12h.1"/>
     </pattern>
   </defs>
+  for i, hint in bench.hints key i {
+    stance = hint.stance(bench.packing.cat)
+    <path
+      id="hint-{i}"
+      class="hint"
+      d={shape}
+      transform={svg_text.transform(stance.tip, stance.angle)}
+    />
+  }
   if bench.selected_wedge is some(wedge) and bench.hand_refusal is none { <Knob wedge={wedge}/> }
   for slot in 0..bench.packing.dealt { <Piece slot={slot} stance={stance_of(slot)}/> }
 }

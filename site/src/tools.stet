@@ -16,6 +16,7 @@ pub table Tool | label: Str                         | keys: Keys {
   undo         | "Undo"                             | "mod+z"
   redo         | "Redo"                             | "mod+shift+z"
   clear        | "Put every wedge back"             | ""
+  hint         | "Show a good place for a wedge"    | "h"
   let_go       | "Let go of the wedge"              | "escape"
 }
 
@@ -38,6 +39,7 @@ fn can_use(tool: Tool) -> Bool {
     :undo => bench.history.can_undo()
     :redo => bench.history.can_redo()
     :clear => bench.packing.left() < bench.packing.dealt
+    :hint => not bench.unseen_hints.is_empty()
     :let_go => bench.selected is not none
   }
 }
@@ -54,6 +56,7 @@ fn use(tool: Tool) {
     :undo => bench.step_back()
     :redo => bench.step_forward()
     :clear => bench.clear()
+    :hint => bench.show_hint()
     :let_go => bench.let_go()
   }
 }
@@ -72,6 +75,7 @@ pub view Toolbar() {
       <ToolButton tool={:undo}><Icon name={icons.undo_2}/></ToolButton>
       <ToolButton tool={:redo}><Icon name={icons.redo_2}/></ToolButton>
       <ToolButton tool={:clear}><Icon name={icons.eraser}/></ToolButton>
+      <ToolButton tool={:hint}><Icon name={icons.lightbulb}/></ToolButton>
     </div>
   </div>
 }

@@ -66,3 +66,22 @@ test "Undo can't reach into a sealed box, or bring back the last cat" {
   wait(500ms)
   expect tab.is_disabled("Undo") and tab.is_enabled("Add a wedge")
 }
+
+test "following the hints earns three stars" {
+  set_time_limit(120s)
+  (number, dealt) = each((2, 6), (4, 5), (6, 4), (9, 5))
+  tab = player.open_at_order(number)
+  for slot in 0..4 {
+    tab.press("h")
+    from = drawn(tab, "#wedge-{slot}").behind(36)
+    to = drawn(tab, "#hint-{slot}").behind(36)
+    player.drag(tab, (from.x, from.y), (to.x, to.y))
+  }
+
+  expect tally(tab) == "4 + {dealt - 4}" and tab.is_disabled("Show a good place for a wedge")
+  tab.click("Ship her")
+  expect tab.count(css(".label .earned")) == 3
+  tab.press_in("Next cat", "enter")
+  wait(500ms)
+  expect tab.count(css(".hint")) == 0
+}
