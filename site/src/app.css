@@ -8,7 +8,7 @@ main {
   background: none;
 }
 
-header { grid-area: header; display: flex; align-items: center; color: var(--chalk) }
+header { grid-area: header; display: flex; align-items: center; gap: 3px; color: var(--chalk) }
 h1 { flex: 1; margin: 0; color: inherit; font: italic 700 1.6rem/1.2 var(--font-heading) }
 .bench { grid-area: bench }
 

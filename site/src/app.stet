@@ -1,12 +1,13 @@
 import widgets/tooltips
 import ./board { Board }
+import ./help { HelpButton }
 import ./shelf { Shelf }
 import ./slip { Slip }
 import ./tools { Toolbar }
 
 view Page() {
   <main class="light" on.keydown={tools.press_key(event)}>
-    <header><h1>"Pack the China Cat"</h1></header>
+    <header><h1>"Pack the China Cat"</h1><HelpButton/></header>
     <div class="bench"><Board/><Toolbar/></div>
     <Slip/>
     <Shelf/>

@@ -1,4 +1,5 @@
 import test_tabs { css, open_tab }
+import ./player
 
 with test_tabs
 
@@ -7,4 +8,21 @@ test "the page opens on a cat whose ears and tail are gilded" {
   expect tab.title() == "Pack the China Cat"
   expect tab.count(css("#board .gilding.ear")) == 2
   expect tab.count(css("#board .gilding.tail")) == 1
+}
+
+test "a newcomer is told what to do, until they've placed a wedge" {
+  tab = open_tab("/")
+  expect tab.is_visible("Drag wedges against her until she can't move.")
+  tab.click("Add a wedge")
+  expect not tab.is_visible("Drag wedges against her until she can't move.")
+}
+
+test "the keys do nothing behind the help" {
+  tab = open_tab("/")
+  tab.click("How to play")
+  expect tab.is_visible("How to pack a cat")
+  tab.press("n")
+  tab.click("Back to the bench")
+  tab.press("n")
+  expect player.tally(tab) == "1 + 5"
 }

@@ -22,3 +22,5 @@
 .stage.leaving { translate: -4rem 0; opacity: 0; transition: 0.35s ease-in; pointer-events: none }
 
 @keyframes arrive { from { translate: 4rem 0; opacity: 0 } }
+
+.coaching { fill: #fff8e6; font: italic 700 23px var(--font-heading); text-anchor: middle }

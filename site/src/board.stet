@@ -36,6 +36,9 @@ pub view Board() {
         <Carton is_closed={bench.is_sealed}/>
         <CatInBox/>
       </g>
+      if shop.order.number == 1 and bench.packing.placed().is_empty() {
+        <text class="coaching" y="262">"Drag wedges against her until she can't move."</text>
+      }
       <Wedges/>
       if bench.is_sealed { <Lid/> }
     </svg>
