@@ -18,6 +18,8 @@
 }
 
 /* The bench is covered by a cutting mat. */
+html { background: var(--mat) }
+
 body {
   align-content: center;
   min-height: 100dvh;

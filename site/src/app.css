@@ -5,6 +5,7 @@ main {
   justify-content: center;
   gap: 0.6rem 1.5rem;
   padding: 0.6rem;
+  overflow-x: clip;
   background: none;
 }
 

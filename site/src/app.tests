@@ -1,4 +1,4 @@
-import test_tabs { css, open_tab }
+import test_tabs { css, open_tab, wait }
 import ./player
 
 with test_tabs
@@ -25,4 +25,14 @@ test "the keys do nothing behind the help" {
   tab.click("Back to the bench")
   tab.press("n")
   expect player.tally(tab) == "1 + 5"
+}
+
+test "it fits a phone, where shipping brings the box back into view" {
+  tab = open_tab("/")
+  tab.resize(360, 640)
+  player.pack_sitting_cat(tab)
+  tab.click("Ship her")
+  wait(1.3s)
+  expect not tab.overflows_horizontally(css("html"))
+  expect tab.bounding_box(css(".label")).y >= 0.0
 }

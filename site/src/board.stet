@@ -57,7 +57,7 @@ view CatInBox() {
   <g id="cat" transform={svg_text.transform(@shift, @twist)}>
     <Figurine pose={@cat.pose} angle={@cat.angle} mood={mood()}/>
     <Cracks cat={@cat}/>
-    if shaker.glide is some(glide) { <EscapeMarks cat={@cat} glide={glide}/> }
+    if shaker.glide is some(glide) { <EscapeMarks parcel={bench.packing} glide={glide}/> }
   </g>
 }
 

@@ -31,7 +31,7 @@ table first_terms(pose: Pose) -> Terms {
   :stretching => terms("Noodle", "Key West", 5, 24, "Wedges that are far apart grip more firmly.")
   :beckoning  => terms("Lucky", "Las Vegas", 5, 27, "Her raised paw is fragile too.")
   :arching    => terms("Hex", "Salem", 4, 30, "There's no foam to spare this time.")
-  :sleeping   => terms("Dumpling", "Seattle", 4, 25, "She's so round that you'll have to turn wedges.")
+  :sleeping   => terms("Dumpling", "Seattle", 4, 25, "To grip her firmly, you'll have to turn wedges.")
 }
 
 fn terms(name: Str, city: Str, dealt: Size, firm_grip: Int, remark: Str) -> Terms {

@@ -24,11 +24,14 @@ fn take_order(number: Number) {
 pub action change_order(number: Number) {
   restart if running
 
+  Window.scroll_into_view("board")
   await sleep(400ms)
   take_order(number)
 }
 
 pub fn ship() {
+  // On a phone, the button is a long way below the box.
+  Window.scroll_into_view("board")
   if not bench.seal() { return }
   (number, parcel, firm_grip) = (@order.number, bench.packing, @order.terms.firm_grip)
   @saved.change(it => it.ship(number, parcel, firm_grip))

@@ -22,6 +22,19 @@ test "the bill charges for each wedge, and adds the tip once the grip is firm" {
   expect charges(tab) == "$20 −$12 $4 $12"
 }
 
+test "the slip shows which stars she'd earn, and a narrow hold gets no tip" {
+  tab = open_tab("/")
+  expect tab.count(css(".met")) == 0
+  pack_sitting_cat(tab)
+  expect tab.texts(css(".met .aim")) == ["Held still", "Four wedges", "Firm grip"]
+  player.drag(tab, (-100, 250), (-50, 250))
+  expect tab.texts(css(".met .aim")) == ["Held still", "Four wedges"]
+  expect charges(tab) == "$20 −$12 $0 $8"
+  tab.click("Ship her")
+  expect tab.texts(css(".advice"))
+    == ["You made $8. A grip of 15 would earn a tip and another star."]
+}
+
 test "a held cat is shipped, and the next comes in a new pose with fresh wedges" {
   tab = open_tab("/")
   first_outline = tab.attribute(css("#cat .rim"), "d")

@@ -65,4 +65,11 @@ dl { display: grid; grid-template-columns: 1fr; gap: 0.3rem; margin: 0; font: 0.
 dt, dd { margin: 0; color: inherit; font: inherit }
 .charge { display: flex; justify-content: space-between }
 .charge:last-child { padding-top: 0.4rem; border-top: 1px dashed var(--faded-ink); font-weight: 700 }
+
+.goals { display: grid; grid-template-columns: repeat(3, 1fr); margin: 0; padding: 0; list-style: none }
+.goals li { display: grid; margin: 0; color: var(--faded-ink); font: 0.8rem var(--font-label); text-align: center }
+.star { color: #ddd2b8; font: 1.9rem/1.2 var(--font-sans); transition: color 0.2s, scale 0.3s }
+.goals .met { color: var(--ink) }
+.met .star { color: var(--gilt); scale: 1.2 }
+
 .ship { min-height: 3rem; font-size: 1.1rem }

@@ -22,6 +22,7 @@ pub view Slip() {
     <ShakeTest/>
     <GripGauge/>
     <Charges/>
+    <Goals/>
     <button
       class="ship"
       class.primary={bench.packing.passes()}
@@ -93,6 +94,26 @@ view GripGauge() {
       <div class="goal" style.left="{100 * @firm_grip / full_gauge}%"></div>
     </div>
   </section>
+}
+
+// The stars that she'd earn if she were shipped now.
+view Goals() {
+  live passes = bench.packing.passes()
+
+  <ul class="goals">
+    <Goal is_met={@passes}>"Held still"</Goal>
+    <Goal is_met={@passes and shop.bill.is_thrifty()}>"Four wedges"</Goal>
+    <Goal is_met={shop.bill.is_firm}>"Firm grip"</Goal>
+  </ul>
+}
+
+view Goal(is_met: Bool, children: view()) {
+  <li class.met={is_met}>
+    <span class="star" role="img" aria-label={if is_met { "Met" } else { "Not met" }}>
+      "★"
+    </span>
+    <span class="aim">children()</span>
+  </li>
 }
 
 view Charges() {
