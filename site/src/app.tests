@@ -36,3 +36,10 @@ test "it fits a phone, where shipping brings the box back into view" {
   expect not tab.overflows_horizontally(css("html"))
   expect tab.bounding_box(css(".label")).y >= 0.0
 }
+
+test "the sound stays off after a reload" {
+  tab = open_tab("/")
+  tab.click("Turn the sound off")
+  tab.reload()
+  expect tab.is_visible("Turn the sound on")
+}
