@@ -43,3 +43,13 @@ test "the sound stays off after a reload" {
   tab.reload()
   expect tab.is_visible("Turn the sound on")
 }
+
+test "after any amount of fiddling, the wedges still add up" {
+  set_time_limit(120s)
+  tab = open_tab("/")
+  tab.set_frame_rate(2)
+  tab.run_random_steps(60)
+  tab.press("escape")
+  expect tab.texts(css(".tally")).filter_map(text => text.to_int()).sum() == 6
+  expect tab.count(css(".wedge")) == 6
+}

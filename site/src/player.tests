@@ -48,3 +48,12 @@ pub fn open_at_order(number: Int) -> BrowserTab {
   tab.visit("/")
   tab
 }
+
+// Asks for the next hint and drags a wedge from the tray onto it. Returns where the hint was.
+pub fn follow_hint(tab: BrowserTab, slot: Int) -> Stance {
+  tab.press("h")
+  hint = drawn(tab, "#hint-{slot}")
+  (from, to) = (drawn(tab, "#wedge-{slot}").behind(36), hint.behind(36))
+  drag(tab, (from.x, from.y), (to.x, to.y))
+  hint
+}

@@ -55,3 +55,52 @@ test "she keeps still while a wedge is in hand, and for good once she's held" {
   expect tab.is_visible("She's held.") and tab.is_visible("6 of 6 jolts held")
   expect furthest(tab) == at_rest and tab.count(css(".arrow")) == 0
 }
+
+// Where a point of the cat is drawn, when she's drawn in this stance.
+fn moved(point: Vector, cat: Stance) -> Vector { cat.tip + point.turned(cat.angle) }
+
+// The points of the line around the cat, as it's drawn when she's at rest.
+fn drawn_outline(tab: BrowserTab) -> List<Vector> {
+  path = tab.attribute(css("#cat .rim"), "d") else ""
+  rotation = tab.attribute(css("#cat .figurine"), "transform") else ""
+  angle = rotation.replace("rotate(", "").replace(")", "").to_float() else panic("it has no angle")
+  pairs = path.replace("M", "").replace("Z", "").replace(" ", ",").replace("L", " ")
+  vector.parse_points(pairs).map(point => point.turned(angle))
+}
+
+test "as it's drawn, an antique touches her wedges and never moves toward the pin of one" {
+  set_time_limit(120s)
+  tab = player.open_at_order(each(8, 9))
+  var resting = List<Stance>()
+  for slot in 0..3 { resting.push(player.follow_hint(tab, slot)) }
+
+  outline = drawn_outline(tab)
+  cat = furthest(tab)
+  expect cat != at_rest
+  for slot, wedge in resting {
+    expect outline.any(point => point.distance_to(wedge.tip) < 1.0)
+    pin = wedge.behind(48)
+    expect moved(wedge.tip, cat).distance_to(pin) > 47.8
+    expect drawn(tab, "#wedge-{slot}").behind(48).distance_to(pin) < 0.05
+  }
+}
+
+test "a tilted wedge rocks to follow her as she slips past it" {
+  tab = open_tab("/")
+  click_at(tab, 40, 215)
+  for _ in 0..6 { tab.press("down") }
+
+  tab.click(css(".jolt:nth-child(4)"))
+  wait(850ms)
+  wedge = drawn(tab, "#wedge-0")
+  expect wedge.angle > -55.0
+  expect wedge.tip.distance_to(moved(Vector { x: 39.0, y: 210.0 }, drawn(tab, "#cat"))) < 3.0
+}
+
+test "for someone who prefers less motion, she wiggles just once" {
+  tab = open_tab("/")
+  tab.set_reduced_motion(true)
+  expect furthest(tab) != at_rest
+  wait(500ms)
+  expect furthest(tab) == at_rest
+}

@@ -27,7 +27,13 @@ test "the slip shows which stars she'd earn, and a narrow hold gets no tip" {
   expect tab.count(css(".met")) == 0
   pack_sitting_cat(tab)
   expect tab.texts(css(".met .aim")) == ["Held still", "Four wedges", "Firm grip"]
+
+  // Sampling 600,000 motions against these contacts gives grips of 15.7 and 5.6.
+  expect tab.texts(css(".grip h3")) == ["Grip 15 15 earns a $4 tip"]
   player.drag(tab, (-100, 250), (-50, 250))
+  expect tab.texts(css(".grip h3")) == ["Grip 5 15 earns a $4 tip"]
+  expect tab.attribute(css(".filled"), "style") == "width: 10%;"
+  expect tab.attribute(css(".goal"), "style") == "left: 30%;"
   expect tab.texts(css(".met .aim")) == ["Held still", "Four wedges"]
   expect charges(tab) == "$20 −$12 $0 $8"
   tab.click("Ship her")

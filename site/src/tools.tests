@@ -71,12 +71,7 @@ test "following the hints earns three stars" {
   set_time_limit(120s)
   (number, dealt) = each((2, 6), (4, 5), (6, 4), (9, 5))
   tab = player.open_at_order(number)
-  for slot in 0..4 {
-    tab.press("h")
-    from = drawn(tab, "#wedge-{slot}").behind(36)
-    to = drawn(tab, "#hint-{slot}").behind(36)
-    player.drag(tab, (from.x, from.y), (to.x, to.y))
-  }
+  for slot in 0..4 { _ = player.follow_hint(tab, slot) }
 
   expect tally(tab) == "4 + {dealt - 4}" and tab.is_disabled("Show a good place for a wedge")
   tab.click("Ship her")
