@@ -38,6 +38,7 @@ pub fn Ledger.new() -> Ledger { Ledger {} }
 
 pub fn Ledger.ship(edit self, number: Int, parcel: Parcel, firm_grip: Int) {
   claim if parcel.passes() { @best.has(number) } else { identical(self, old self) }
+  claim every shipped, _ in @best { shipped == number or (old @best).has(shipped) }
 
   // Packing a cat again never costs the player what they'd earned.
   claim every shipped, before in old @best {

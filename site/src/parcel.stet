@@ -27,6 +27,7 @@ pub fn Parcel.new(take cat: Cat, dealt: Size) -> Parcel {
 
 pub fn Parcel.placed(self) -> List<Wedge> {
   claim result.size + @left() == @dealt
+  claim every wedge in result { @slots.has(some(wedge)) }
   claim every slot in @slots {
     if slot is some(wedge) { result.has(wedge) }
   }
@@ -34,6 +35,7 @@ pub fn Parcel.placed(self) -> List<Wedge> {
   var wedges = List<Wedge>()
   for i, slot in @slots {
     invariant wedges.size + @slots[..i].count(earlier => earlier is none) == i
+    invariant every wedge in wedges { @slots.has(some(wedge)) }
     invariant every earlier in @slots[..i] {
       if earlier is some(wedge) { wedges.has(wedge) }
     }
