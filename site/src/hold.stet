@@ -46,6 +46,7 @@ pub fn escape(pushes: [Push], jolt: Push) -> Motion? {
 
   var motion = jolt
   for i, push in pushes {
+    // She has a way past all of the wedges so far.
     invariant escapes(pushes[..i], jolt, exact(motion))
 
     if push.dot(motion) >= 0 { continue }

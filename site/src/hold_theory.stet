@@ -69,7 +69,6 @@ proof fn mixture_escapes(
   claim parting(wedge, mixed(wedge, into, clear)) == 0
 
   mixing_is_linear(wedge, into, clear, jolt)
-  mixing_is_linear(wedge, into, clear, wedge)
   prove every push in pushes { parting(push, mixed(wedge, into, clear)) >= 0 } by {
     mixing_is_linear(wedge, into, clear, push)
   }
@@ -131,7 +130,7 @@ proof fn in_proportion(first: Push, second: Push, motion: AnyMotion, a: Push, b:
 
   prove motion.x * line.y == motion.y * line.x
   prove motion.y * line.turn == motion.turn * line.y
-  prove motion.turn * line.x == motion.x * line.turn
+  prove motion.turn * line.x == motion.x * line.turn  // Together, these say that they're parallel.
   prove parting(a, motion) * line.x == motion.x * parting(a, line)
   prove parting(a, motion) * line.y == motion.y * parting(a, line)
   prove parting(a, motion) * line.turn == motion.turn * parting(a, line)
@@ -199,5 +198,7 @@ pub proof fn not_parallel(first: Push, second: Push, motion: AnyMotion) {
   (a, b) = (parting(first, motion), parting(second, motion))
   prove first.x * b - second.x * a == motion.y * line.turn - motion.turn * line.y
   prove first.y * b - second.y * a == motion.turn * line.x - motion.x * line.turn
+
+  // If the line were zero, these three would make every part of `first` zero.
   prove first.turn * b - second.turn * a == motion.x * line.y - motion.y * line.x
 }

@@ -35,10 +35,6 @@ pub fn Parcel.placed(self) -> List<Wedge> {
   var wedges = List<Wedge>()
   for i, slot in @slots {
     invariant wedges.size + @slots[..i].count(earlier => earlier is none) == i
-    invariant every wedge in wedges { @slots.has(some(wedge)) }
-    invariant every earlier in @slots[..i] {
-      if earlier is some(wedge) { wedges.has(wedge) }
-    }
 
     if slot is some(wedge) { wedges.push(wedge) }
   }
