@@ -46,6 +46,9 @@ test "the knob turns a wedge about its tip, by up to 30 degrees" {
   expect drawn(tab, "#wedge-0").angle.is_near(-70.0, 1.0)
   drag(tab, (0, 293), (200, 260))
   expect drawn(tab, "#wedge-0").angle == -120.0 and is_wedge_at(tab, 0, 30, 210)
+
+  // The knob is drawn behind the wedge, which now points up and to the left.
+  expect tab.bounding_box(css(".knob circle")).x > tab.bounding_box(css("#wedge-0 .pin")).x
 }
 
 test "there's no seventh wedge" {

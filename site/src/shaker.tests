@@ -104,3 +104,16 @@ test "for someone who prefers less motion, she wiggles just once" {
   wait(500ms)
   expect furthest(tab) == at_rest
 }
+
+test "the slip names the way that she goes" {
+  tab = open_tab("/")
+  for way in ["up", "right", "down"] {
+    tab.click("Jolt {way}: 100% loose")
+    expect tab.texts(css(".verdict p")) == ["She can slide {way}."]
+  }
+
+  // Her left shoulder's wedge pushes down and right, so a jolt upward glances off it to the right.
+  click_at(tab, -125, 0)
+  tab.click(css(".jolt:nth-child(3)"))
+  expect tab.texts(css(".verdict p")) == ["She can swing up and right."]
+}

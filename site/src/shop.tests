@@ -5,8 +5,11 @@ with test_tabs
 
 fn charges(tab: BrowserTab) -> Text { tab.texts(css(".charge dd")).join(" ") }
 
-test "a loose cat isn't shipped" {
+test "a loose cat isn't shipped, however many wedges she has" {
   tab = open_tab("/")
+  places = [(-100.0, 215.0), (-30.0, 215.0), (40.0, 215.0), (-125.0, 0.0), (-160.0, 80.0)]
+  for (x, y) in places[..each(0, 5)] { click_at(tab, x, y) }
+
   tab.click("Ship her")
   expect tab.is_visible("She'd arrive in pieces! Block every escape first.")
   expect tab.count(css(".label")) == 0 and tab.stored(:local, "ledger") is none

@@ -80,3 +80,12 @@ test "following the hints earns three stars" {
   wait(500ms)
   expect tab.count(css(".hint")) == 0
 }
+
+test "a click on a wedge, or a drop that's refused, isn't a step to undo" {
+  tab = open_tab("/")
+  click_at(tab, 30, 215)
+  click_at(tab, 30, 250)
+  player.drag(tab, (30, 250), (200, 150))
+  tab.click("Undo")
+  expect tally(tab) == "0 + 6" and tab.is_disabled("Undo")
+}
