@@ -20,9 +20,10 @@ pub fn Cat.crack(edit self, middle: Int) {
 }
 
 pub fn Cat.nearest_spot(self, point: Vector) -> Int {
-  var nearest = 0
+  var nearest = 0, least = F64.infinity()
   for i, spot in @spots {
-    if spot.at.distance_to(point) < @spots[nearest].at.distance_to(point) { nearest = i }
+    distance = spot.at.distance_to(point)
+    if distance < least { (nearest, least) = (i, distance) }
   }
 
   nearest

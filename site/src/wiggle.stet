@@ -8,7 +8,7 @@ import ./vector { Vector }
 // No part of the cat goes further than this. The way is checked one unit at a time.
 pub const longest_travel = 16
 
-// A tip may sink this far into the cat, which is well within the line that's drawn around her.
+// A corner may sink this far into the cat, which is well within the line that's drawn around her.
 const tolerance = 0.3
 
 // A steady slide or turn. For each unit of travel, the middle of the box moves by `velocity`, and
@@ -91,6 +91,9 @@ fn Wiggle.is_clear(self, parcel: Parcel, stances: [Stance], travel: F64) -> Bool
     seen = Stance { tip: @glide.carry(tip, -travel), angle: angle - @glide.degrees(travel) }
     if parcel.cat.depth_of(seen.tip) > deepest_allowed(parcel, resting) { return false }
     if parcel.cat.spots.any(spot => seen.covers(spot.at)) { return false }
+
+    // A corner of the heel can slip in between two spots without covering either.
+    if seen.corners()[1..].any(corner => parcel.cat.depth_of(corner) > tolerance) { return false }
   }
 
   parcel.cat.spots.all(spot => foam.is_in_box(@glide.carry(spot.at, travel)))

@@ -1,5 +1,6 @@
 import random
 import ./cat { Cat }
+import ./orders { Order }
 import ./poses { Pose }
 import ./wedge { Wedge }
 
@@ -52,6 +53,16 @@ fn expect_no_overlap(parcel: Parcel, wiggle: Wiggle, travel: F64) {
   }
 }
 
+fn expect_good_wiggles(parcel: Parcel) {
+  for motion in Jolt.all.filter_map(jolt => parcel.escape(jolt)) {
+    wiggle = Wiggle(parcel, Glide(parcel, motion))
+    expect wiggle.travel >= 3
+    for share in [0.23, 0.61, 1.0] {
+      expect_no_overlap(parcel, wiggle, F64(wiggle.travel) * share)
+    }
+  }
+}
+
 test "every wiggle goes far enough to see, and never overlaps a wedge" {
   set_time_limit(120s)
   cat = Cat(each(Pose.all))
@@ -62,12 +73,41 @@ test "every wiggle goes far enough to see, and never overlaps a wedge" {
       _ = parcel.put(slot, Wedge { spot: rng.below(cat.spots.size) }.turned(rng.between(-40, 40)))
     }
 
-    for motion in Jolt.all.filter_map(jolt => parcel.escape(jolt)) {
-      wiggle = Wiggle(parcel, Glide(parcel, motion))
-      expect wiggle.travel >= 3
-      for share in [0.23, 0.61, 1.0] {
-        expect_no_overlap(parcel, wiggle, F64(wiggle.travel) * share)
-      }
+    expect_good_wiggles(parcel)
+  }
+}
+
+test "she stops before her hind leg reaches the corner of a wedge's heel" {
+  var parcel = Parcel(Order(3).cat, 1)
+  expect parcel.put(0, Wedge { spot: parcel.cat.nearest_spot(Vector { x: 52.0, y: 102.0 }) })
+    is none
+  expect_good_wiggles(parcel)
+}
+
+// The wedges that only just have room, where a small move or turn would leave them none.
+fn nooks(cat: Cat) -> List<Wedge> {
+  var found = List<Wedge>()
+  for spot in 0..cat.spots.size {
+    for tilt in -30..=30 by 5 {
+      wedge = Wedge { spot }.turned(tilt)
+      if wedge.refusal(cat, []) is not none { continue }
+      moved = [-1, 1].map(steps => Wedge { ..wedge, spot: cat.spot_after(spot, steps) })
+      nudged = moved + [wedge.turned(-5), wedge.turned(5)]
+      if nudged.any(other => other.refusal(cat, []) == :no_room) { found.push(wedge) }
     }
+  }
+
+  found
+}
+
+test "a wedge in any nook leaves a wiggle that can be seen, and that never overlaps it" {
+  set_time_limit(120s)
+  cat = Order(each(1..=12)).cat
+  tight = nooks(cat)
+  expect tight.size > 30
+  var parcel = Parcel(cat, 1)
+  for wedge in tight {
+    expect parcel.put(0, wedge) is none
+    expect_good_wiggles(parcel)
   }
 }
