@@ -8,6 +8,9 @@ import ./vector { Vector }
 // No part of the cat goes further than this. The way is checked one unit at a time.
 pub const longest_travel = 16
 
+// A shorter wiggle than this couldn't be seen.
+const shortest_travel = 3
+
 // A corner may sink this far into the cat, which is well within the line that's drawn around her.
 const tolerance = 0.3
 
@@ -97,6 +100,19 @@ fn Wiggle.is_clear(self, parcel: Parcel, stances: [Stance], travel: F64) -> Bool
   }
 
   parcel.cat.spots.all(spot => foam.is_in_box(@glide.carry(spot.at, travel)))
+    and (travel <= F64(shortest_travel) or @has_room_to_rock(stances, travel))
+}
+
+// Wedges can be set a hair from each other or the wall, so this isn't asked of the first few steps.
+// Otherwise a wedge with no room to rock would hide her escape altogether.
+fn Wiggle.has_room_to_rock(self, stances: [Stance], travel: F64) -> Bool {
+  rocked = stances.map(resting => @stance(resting, travel))
+  for i, stance in rocked {
+    if not stance.corners().all(foam.is_in_box) { return false }
+    if rocked[..i].any(other => other.overlaps(stance)) { return false }
+  }
+
+  true
 }
 
 // How much of a jolt's speed she keeps, from 0 if it's held to 1 if nothing is in her way.

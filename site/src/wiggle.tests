@@ -2,6 +2,7 @@ import random
 import ./cat { Cat }
 import ./orders { Order }
 import ./poses { Pose }
+import ./ruler { depth_in, depth_in_wall }
 import ./wedge { Wedge }
 
 test "a glide turns about its pivot" {
@@ -27,29 +28,21 @@ test "a wedge rocks only if she would otherwise brush its tip" {
   expect looseness(parcel, jolt).is_near(speed, 0.001)
 }
 
-// How far a point is inside a polygon, worked out from its sides with none of the game's geometry.
-fn depth_in(polygon: [Vector], point: Vector) -> F64 {
-  var is_inside = false, nearest = F64.infinity()
-  for i, from in polygon {
-    side = polygon[(i + 1) % polygon.size] - from
-    across = (point.y - from.y) / side.y
-    is_level = (from.y > point.y) != (polygon[(i + 1) % polygon.size].y > point.y)
-    if is_level and point.x < from.x + across * side.x { is_inside = not is_inside }
-    along = ((point - from).dot(side) / side.dot(side)).clamp(0.0, 1.0)
-    nearest = min(nearest, point.distance_to(from + side * along))
-  }
-
-  if is_inside { nearest } else { 0.0 }
-}
-
 fn expect_no_overlap(parcel: Parcel, wiggle: Wiggle, travel: F64) {
   outline = parcel.cat.spots.map(spot => wiggle.glide.carry(spot.at, travel))
-  for wedge in parcel.placed() {
-    corners = wiggle.stance(wedge.stance(parcel.cat), travel).corners()
-
+  expect outline.all(point => depth_in_wall(point) == 0.0)
+  shapes = parcel.placed().map(wedge => wiggle.stance(wedge.stance(parcel.cat), travel).corners())
+  for i, corners in shapes {
     // The line that's drawn around her reaches 1.5 to each side of her outline.
     for corner in corners { expect depth_in(outline, corner) < 1.5 }
     for point in outline { expect depth_in(corners, point) < 1.5 }
+
+    // Only in the shortest wiggle may a rocking wedge press into its neighbor or the wall.
+    give = if wiggle.travel == 3 { 3.0 } else { 0.1 }
+    for corner in corners {
+      expect depth_in_wall(corner) < give
+      for j, other in shapes { expect i == j or depth_in(other, corner) < give }
+    }
   }
 }
 
@@ -108,6 +101,34 @@ test "a wedge in any nook leaves a wiggle that can be seen, and that never overl
   var parcel = Parcel(cat, 1)
   for wedge in tight {
     expect parcel.put(0, wedge) is none
+    expect_good_wiggles(parcel)
+  }
+}
+
+test "a rocking wedge doesn't swing on through its neighbor or the wall" {
+  // These once went 4.9 into the next wedge, and 5.9 into the wall.
+  (number, wedges) = each(
+    (1, [Wedge { spot: 127, tilt: 25 }, Wedge { spot: 154, tilt: -20 }]),
+    (10, [Wedge { spot: 397, tilt: 30 }, Wedge { spot: 546, tilt: -30 }]),
+  )
+  var parcel = Parcel(Order(number).cat, 2)
+  for slot, wedge in wedges { expect parcel.put(slot, wedge) is none }
+
+  expect_good_wiggles(parcel)
+}
+
+test "wedges that are set as close together as they'll go still let her wiggle" {
+  set_time_limit(120s)
+  cat = Order(each(1..=12)).cat
+  var rng = random.new(1)
+  for _ in 0..20 {
+    var parcel = Parcel(cat, 3), wedge = Wedge { spot: rng.below(cat.spots.size) }
+    for slot in 0..3 {
+      wedge =
+        parcel.next_opening(slot, wedge.turned(rng.between(-60, 60)), 1) else panic("it's full")
+      expect parcel.put(slot, wedge) is none
+    }
+
     expect_good_wiggles(parcel)
   }
 }
