@@ -1,7 +1,7 @@
 // What a press and a drag on the board mean. Nothing changes until the wedge is dropped, so a drag
 // that's interrupted can simply be forgotten.
 import ./foam { Stance }
-import ./parcel { Parcel }
+import ./parcel { Parcel, fits }
 import ./vector { Vector }
 import ./wedge { Refusal, Wedge }
 
@@ -107,6 +107,18 @@ pub fn Drag.refusal(self, parcel: Parcel) -> Refusal? {
 // The parcel as it would be if the wedge were let go now. One that's refused goes back to where it
 // was, and one that's away from the cat goes back to the tray.
 pub fn Drag.dropped(self, parcel: Parcel) -> Parcel {
+  claim match @aim(parcel) {
+    :against(wedge) => if fits(parcel, @slot, wedge) {
+      result.slots.get(@slot) == some(some(wedge))
+    } else {
+      identical(result, parcel)
+    }
+    :adrift(_) => result.slots.get(@slot) is some(none)
+  }
+
+  claim result.dealt == parcel.dealt and identical(result.cat, parcel.cat)
+  claim every other in 0..parcel.dealt { other == @slot or result.slots[other] == parcel.slots[other] }
+
   var after = parcel
   match @aim(parcel) {
     :against(wedge) => _ = after.put(@slot, wedge)

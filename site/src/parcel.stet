@@ -3,7 +3,7 @@ import ./cat { Cat }
 import ./hold { Jolt }
 import ./hold_theory { AnyMotion, blocks_everything, escapes, exact, is_still, parting }
 import ./triple { Motion, Push }
-import ./wedge { Refusal, Wedge }
+import ./wedge { Refusal, Wedge, are_apart, suits }
 
 // There's a slot for each wedge that was dealt, which is none while that wedge is in the tray.
 pub type Parcel {
@@ -18,6 +18,22 @@ pub type Parcel {
       @cat.spots.get(wedge.spot) is some(spot) and spot.part == :body
     }
   }
+  // Every wedge is within the walls, and clear of the cat and of all the others.
+  claim every slot in @slots {
+    if slot is some(wedge) { suits(wedge, @cat) }
+  }
+  claim every i, first in @slots {
+    every j, second in @slots {
+      if i != j and first is some(one) and second is some(other) { are_apart(one, other, @cat) }
+    }
+  }
+
+// A slot's own wedge is never in the way, since it's the one that's being moved.
+pub spec fn fits(parcel: Parcel, slot: Int, wedge: Wedge) -> Bool {
+  suits(wedge, parcel.cat) and every i, held in parcel.slots {
+    if i != slot and held is some(other) { are_apart(wedge, other, parcel.cat) }
+  }
+}
 
 pub fn Parcel.new(take cat: Cat, dealt: Size) -> Parcel {
   claim result.dealt == dealt and result.left() == dealt
@@ -48,6 +64,7 @@ pub fn Parcel.left(self) -> Size { @slots.count(slot => slot is none) }
 pub fn Parcel.spare(self) -> Size? { @slots.find_where(slot => slot is none) }
 
 pub fn Parcel.refusal(self, slot: Int, wedge: Wedge) -> Refusal? {
+  claim (result is none) == fits(self, slot, wedge)
   claim if result is none {
     @cat.spots.get(wedge.spot) is some(spot) and spot.part == :body
   }
@@ -59,6 +76,8 @@ pub fn Parcel.refusal(self, slot: Int, wedge: Wedge) -> Refusal? {
 
 // The first place where a wedge fits, going around the cat by so many spots at a time.
 pub fn Parcel.next_opening(self, slot: Int, from: Wedge, stride: Int) -> Wedge? {
+  claim if result is some(found) { fits(self, slot, found) and found.tilt == from.tilt }
+
   for strides in 1..=@cat.spots.size {
     moved = Wedge { ..from, spot: @cat.spot_after(from.spot, strides * stride) }
     if @refusal(slot, moved) is none { return moved }
@@ -69,13 +88,14 @@ pub fn Parcel.next_opening(self, slot: Int, from: Wedge, stride: Int) -> Wedge? 
 
 // Sets a slot's wedge against the cat, from the tray or from wherever it was.
 pub fn Parcel.put(edit self, slot: Int, wedge: Wedge) -> Refusal? {
+  claim (result is none) == fits(old self, slot, wedge)
   claim if result is none {
     @slots.get(slot) == some(some(wedge))
   } else {
     identical(self, old self)
   }
 
-  claim @dealt == old @dealt
+  claim @dealt == old @dealt and identical(@cat, old @cat)
   claim every other in 0..@dealt { other == slot or @slots[other] == (old @slots)[other] }
 
   if @refusal(slot, wedge) is some(refusal) { return refusal }
@@ -85,7 +105,7 @@ pub fn Parcel.put(edit self, slot: Int, wedge: Wedge) -> Refusal? {
 
 pub fn Parcel.take_back(edit self, slot: Int) {
   claim @slots.get(slot) is some(none)
-  claim @dealt == old @dealt
+  claim @dealt == old @dealt and identical(@cat, old @cat)
   claim every other in 0..@dealt { other == slot or @slots[other] == (old @slots)[other] }
 
   @slots[slot] = none

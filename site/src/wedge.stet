@@ -26,7 +26,7 @@ pub fn Wedge.stance(self, cat: Cat) -> Stance {
   spot = cat.spots[@spot]
   Stance {
     tip: Vector { x: spot.at.x.round(), y: spot.at.y.round() },
-    angle: F64(spot.inward + @tilt),
+    angle: F64(spot.inward) + F64(@tilt),
   }
 }
 
@@ -46,8 +46,36 @@ pub fn Wedge.turned(self, degrees: Int) -> Wedge {
   Wedge { spot: @spot, tilt: (@tilt + degrees).clamp(-max_tilt, max_tilt) }
 }
 
+// A wedge suits a cat if its tip is on her plain china, all of it is within the walls, and the rest
+// of her outline keeps clear of it.
+pub spec fn suits(wedge: Wedge, cat: Cat) -> Bool {
+  spot = cat.spots.get(wedge.spot) else return false
+  stance = wedge.stance(cat)
+  is_within_walls = every corner in stance.corners() {
+    -foam.box.x <= corner.x <= foam.box.x and -foam.box.y <= corner.y <= foam.box.y
+  }
+
+  is_clear_of_her = every other in cat.spots { not stance.covers(other.at, margin: clearance) }
+  spot.part == :body and is_within_walls and is_clear_of_her
+}
+
+pub spec fn are_apart(first: Wedge, second: Wedge, cat: Cat) -> Bool {
+  not first.stance(cat).overlaps(second.stance(cat))
+}
+
 // Why the wedge can't go in beside the others, or none if it can.
 pub fn Wedge.refusal(self, cat: Cat, others: [Wedge]) -> Refusal? {
+  claim (result is none)
+    == (suits(self, cat) and every other in others { are_apart(self, other, cat) })
+
+  // The player is given a reason that's true.
+  claim if result is some(:fragile(named)) {
+    named != :body and cat.spots.get(@spot)?.part == named
+  }
+
+  claim if result is some(:no_room) { cat.spots.get(@spot)?.part == :body and not suits(self, cat) }
+  claim if result is some(:crowded) { suits(self, cat) }
+
   part = cat.spots[@spot].part
   if part != :body { return :fragile(part) }
   if not @has_room(cat) { return :no_room }
