@@ -1,3 +1,5 @@
+import ./ruler
+
 test "every cat has two ears and a tail" {
   parts = Cat(each(Pose.all)).stretches().map(stretch => stretch[0].part)
   expect parts.count(part => part == :ear) == 2
@@ -15,4 +17,37 @@ test "steps along the outline go round and round" {
   cat = Cat(:loaf)
   expect cat.spot_after(0, -1) == cat.spots.size - 1
   expect cat.spot_after(cat.spots.size - 1, 3) == 2
+}
+
+// She's drawn upright and then rotated, but wedges are judged by the spots of the turned cat.
+test "a cat that lies askew has the outline and the fragile parts that are drawn" {
+  pose = each(Pose.all)
+  upright = Cat(pose).spots
+  for angle in 15..360 by 15 {
+    askew = Cat(pose, angle: angle).spots
+    expect askew.size == upright.size
+    for i, spot in askew {
+      expect spot.part == upright[i].part
+      expect spot.at.distance_to(upright[i].at.turned(F64(angle))) < 0.001
+    }
+  }
+}
+
+test "every spot of every pose faces into her" {
+  cat = Cat(each(Pose.all))
+  line = cat.spots.map(spot => spot.at)
+  for spot in cat.spots {
+    step = vector.heading(F64(spot.inward))
+
+    // An ear comes to a point, and a step in from there is closer to its sides.
+    expect ruler.depth_in(line, spot.at + step) > if spot.part == :ear { 0.89 } else { 0.9 }
+    expect ruler.depth_in(line, spot.at - step) == 0.0
+    expect cat.depth_of(spot.at + step).is_near(1.0, 0.001)
+  }
+}
+
+test "a crack makes eleven spots fragile on each side of its middle" {
+  var cat = Cat(:loaf)
+  cat.crack(150)
+  for i, spot in cat.spots { expect (spot.part == :crack) == (139 <= i <= 161) }
 }
