@@ -117,7 +117,9 @@ pub fn Drag.dropped(self, parcel: Parcel) -> Parcel {
   }
 
   claim result.dealt == parcel.dealt and identical(result.cat, parcel.cat)
-  claim every other in 0..parcel.dealt { other == @slot or result.slots[other] == parcel.slots[other] }
+  claim every other in 0..parcel.dealt {
+    other == @slot or result.slots[other] == parcel.slots[other]
+  }
 
   var after = parcel
   match @aim(parcel) {

@@ -1,4 +1,5 @@
 import ./orders { Order }
+import ./wedge { Wedge }
 
 test "a bill is the fee, less the foam, plus any tip" {
   (wedges, is_firm, profit, stars) =
@@ -23,4 +24,38 @@ test "only a held cat is shipped, and shipping her twice pays once" {
   expect ledger.takings() == 12
   expect Bill(parcel, grip(parcel.pushes())).is_firm
   expect not Bill(parcel, grip(parcel.pushes()) + 1).is_firm
+}
+
+// Ships the first cat with so many wedges, against a grip that she either reaches or can't.
+fn ship_as(edit ledger: Ledger, number: Int, bill: Bill) {
+  order = Order(1)
+  var parcel = Parcel(order.cat, bill.wedges)
+  for slot in 0..bill.wedges {
+    wedge = order.plan.get(slot)
+      else parcel.next_opening(slot, Wedge { spot: 0 }, 1)
+      else panic("it's full")
+    expect parcel.put(slot, wedge) is none
+  }
+
+  ledger.ship(number, parcel, if bill.is_firm { 1 } else { 100 })
+}
+
+test "of any two bills that an order allows, the best money and the best stars are both kept" {
+  first = Bill { wedges: each(4, 5, 6), is_firm: each(false, true) }
+  second = Bill { wedges: each(4, 5, 6), is_firm: each(false, true) }
+  var ledger = Ledger()
+  ship_as(edit ledger, 1, Bill { wedges: 6, is_firm: false })
+  ship_as(edit ledger, 3, first)
+  ship_as(edit ledger, 3, second)
+  expect ledger.best[3].stars() == max(first.stars(), second.stars())
+  expect ledger.takings() == 2 + max(first.profit(), second.profit())
+  expect ledger.first_unshipped() == 2
+}
+
+// No order deals seven wedges today, but one that did would allow this.
+test "a bill that pays more but has fewer stars doesn't take a star away" {
+  var ledger = Ledger()
+  ship_as(edit ledger, 1, Bill { wedges: 7, is_firm: true })
+  ship_as(edit ledger, 1, Bill { wedges: 5, is_firm: false })
+  expect ledger.best[1].stars() == 2
 }
