@@ -2,8 +2,7 @@
 import math { pi }
 import ./bench
 import ./hold { Jolt }
-import ./vector
-import ./wiggle { Glide, Wiggle }
+import ./wiggle { Escape, Wiggle }
 
 const swing_ms = 1100.0
 const rest = 300ms
@@ -13,8 +12,8 @@ var asked: Jolt? = none
 // How far through her wiggle she is, from 0 at rest to 1 at its furthest.
 var swing = 0.0
 
-pub live shown_jolt = choose_jolt()
-pub live glide = if @shown_jolt is some(jolt) { glide_from(jolt) } else { none }
+pub live escape = Escape.choose(bench.packing, @asked)
+pub live glide = @escape?.glide
 
 // She keeps still while a wedge is in hand, so that there's something to aim at.
 pub live acted = if bench.in_hand is none {
@@ -26,15 +25,6 @@ pub live acted = if bench.in_hand is none {
 pub live travel = @swing * F64(@acted?.travel else 0)
 
 pub fn ask(jolt: Jolt) { @asked = jolt }
-
-// This is the jolt that the player asked to see, for as long as it's loose, or else the loosest.
-fn choose_jolt() -> Jolt? {
-  loose = Jolt.all.filter(jolt => bench.packing.escape(jolt) is not none)
-  if @asked is some(jolt) and loose.has(jolt) { return jolt }
-  loose.max_by(jolt => vector.rounded(wiggle.looseness(bench.packing, jolt) * 100.0))
-}
-
-fn glide_from(jolt: Jolt) -> Glide? { Glide(bench.packing, try bench.packing.escape(jolt)) }
 
 task act_out {
   run while @acted is not none

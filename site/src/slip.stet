@@ -36,10 +36,10 @@ pub view Slip() {
 }
 
 view Verdict() {
-  <div class="verdict" class.held={shaker.glide is none} role="status">
-    if shaker.glide is some(glide) {
+  <div class="verdict" class.held={shaker.escape is none} role="status">
+    if shaker.escape is some(escape) {
       <strong>"She's loose!"</strong>
-      <p>{wording.escape(glide)}</p>
+      <p>{wording.escape(escape.glide)}</p>
     } else {
       <strong>"She's held."</strong>
       <p>"Every slide and twist is blocked."</p>
@@ -67,7 +67,7 @@ view JoltGauge(jolt: Jolt) {
   <button
     class="plain jolt"
     aria-label="Jolt {jolt.name}: {@finding}"
-    aria-pressed={shaker.shown_jolt == jolt}
+    aria-pressed={shaker.escape?.jolt == jolt}
     data-tip="Jolt {jolt.name}: {@finding}"
     disabled={@is_held}
     on.click={shaker.ask(jolt)}

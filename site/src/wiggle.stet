@@ -18,11 +18,28 @@ const tolerance = 0.3
 // everything turns by `spin` radians.
 pub data Glide { velocity: Vector, spin: F64 }
 
+// A glide follows a motion if each of its three parts is the motion's, divided by the same speed.
+spec fn follows(glide: Glide, motion: Motion) -> Bool {
+  any speed: F64 { not (speed < 0.0) and is_scaled(glide, motion, speed) }
+}
+
+spec fn is_scaled(glide: Glide, motion: Motion, speed: F64) -> Bool {
+  identical(glide.velocity.x, F64(motion.x) / speed)
+    and identical(glide.velocity.y, F64(motion.y) / speed)
+    and identical(glide.spin, F64(motion.turn) / F64(hold.reach) / speed)
+}
+
+// How a loose cat gives way to one jolt.
+pub type Escape { pub readonly parcel: Parcel, pub readonly jolt: Jolt, pub readonly glide: Glide }
+  claim @parcel.escape(@jolt) is some(motion) and follows(@glide, motion)
+
 // `rocking` has the wedges that she brushes past, which swivel on their pins to follow her.
 pub data Wiggle { glide: Glide, travel: Int, rocking: List<Stance> }
 
 // The glide is scaled so that the fastest part of the cat has a speed of 1.
 pub fn Glide.new(parcel: Parcel, motion: Motion) -> Glide {
+  claim follows(result, motion)
+
   velocity = Vector { x: F64(motion.x), y: F64(motion.y) }
   unscaled = Glide { velocity, spin: F64(motion.turn) / F64(hold.reach) }
   var fastest = 0.0
@@ -50,6 +67,25 @@ pub fn Glide.degrees(self, travel: F64) -> F64 { (@spin * travel).to_degrees() }
 pub fn Glide.carry(self, point: Vector, travel: F64) -> Vector {
   chord = if @spin == 0.0 { travel } else { 2.0 * (@spin * travel / 2.0).sin() / @spin }
   point + @velocity_at(point).turned(@degrees(travel) / 2.0) * chord
+}
+
+pub fn Escape.under(parcel: Parcel, jolt: Jolt) -> Escape? {
+  claim (result is none) == (parcel.escape(jolt) is none)
+  claim if result is some(escape) { identical(escape.parcel, parcel) and escape.jolt == jolt }
+
+  Escape { parcel, jolt, glide: Glide(parcel, try parcel.escape(jolt)) }
+}
+
+// This is the escape that the player asked to see, for as long as it's open, or else the loosest.
+pub fn Escape.choose(parcel: Parcel, asked: Jolt?) -> Escape? {
+  // The slip says that she's held just when there's none.
+  claim if parcel.passes() returns passes { (result is none) == passes }
+  claim if result is some(escape) { identical(escape.parcel, parcel) }
+  claim if asked is some(jolt) and parcel.escape(jolt) is not none { result?.jolt == jolt }
+
+  loose = Jolt.all.filter(jolt => parcel.escape(jolt) is not none)
+  if asked is some(jolt) and loose.has(jolt) { return Escape.under(parcel, jolt) }
+  Escape.under(parcel, try loose.max_by(jolt => vector.rounded(looseness(parcel, jolt) * 100.0)))
 }
 
 // She stops short if some other part of her, such as her tail, would reach a wedge or a wall.

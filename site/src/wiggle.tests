@@ -28,6 +28,17 @@ test "a wedge rocks only if she would otherwise brush its tip" {
   expect looseness(parcel, jolt).is_near(speed, 0.001)
 }
 
+test "she takes the jolt that's asked for if it's loose, and otherwise the loosest" {
+  var parcel = Parcel(Cat(:sitting), 3)
+  for slot, at in vector.parse_points("-66,210 40,210 -125,0") {
+    expect parcel.put(slot, Wedge { spot: parcel.cat.nearest_spot(at) }) is none
+  }
+
+  expect Escape.choose(parcel, :up)?.jolt == :up
+  expect Escape.choose(parcel, :down)?.jolt == :right
+  expect Escape.choose(parcel, none)?.jolt == :right
+}
+
 fn expect_no_overlap(parcel: Parcel, wiggle: Wiggle, travel: F64) {
   outline = parcel.cat.spots.map(spot => wiggle.glide.carry(spot.at, travel))
   expect outline.all(point => depth_in_wall(point) == 0.0)
