@@ -2,27 +2,21 @@
 import math { pi }
 import ./bench
 import ./hold { Jolt }
-import ./wiggle { Escape, Wiggle }
+import ./wiggle { Escape, Swing, Wiggle }
 
 const swing_ms = 1100.0
 const rest = 300ms
 
 var asked: Jolt? = none
-
-// How far through her wiggle she is, from 0 at rest to 1 at its furthest.
-var swing = 0.0
+var swing: Swing = 0.0
 
 pub live escape = Escape.choose(bench.packing, @asked)
 pub live glide = @escape?.glide
 
 // She keeps still while a wedge is in hand, so that there's something to aim at.
-pub live acted = if bench.in_hand is none {
-  @glide.map(way => Wiggle(bench.packing, way))
-} else {
-  none
-}
+pub live acted = if bench.in_hand is none { @escape.map(way => Wiggle(way)) } else { none }
 
-pub live travel = @swing * F64(@acted?.travel else 0)
+pub live travel = @acted?.travel_at(@swing) else 0.0
 
 pub fn ask(jolt: Jolt) { @asked = jolt }
 

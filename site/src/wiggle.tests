@@ -22,8 +22,7 @@ test "a wedge rocks only if she would otherwise brush its tip" {
   var parcel = Parcel(Cat(:sitting), 1)
   expect parcel.put(0, Wedge { spot: parcel.cat.nearest_spot(Vector { x: 30.0, y: 210.0 }), tilt })
     is none
-  motion = parcel.escape(jolt) else panic("one wedge can't hold her")
-  wiggle = Wiggle(parcel, Glide(parcel, motion))
+  wiggle = Wiggle(Escape.under(parcel, jolt) else panic("one wedge can't hold her"))
   expect wiggle.rocking.size == rocking and wiggle.travel == longest_travel
   expect looseness(parcel, jolt).is_near(speed, 0.001)
 }
@@ -40,7 +39,7 @@ test "she takes the jolt that's asked for if it's loose, and otherwise the loose
 }
 
 fn expect_no_overlap(parcel: Parcel, wiggle: Wiggle, travel: F64) {
-  outline = parcel.cat.spots.map(spot => wiggle.glide.carry(spot.at, travel))
+  outline = parcel.cat.spots.map(spot => wiggle.escape.glide.carry(spot.at, travel))
   expect outline.all(point => depth_in_wall(point) == 0.0)
   shapes = parcel.placed().map(wedge => wiggle.stance(wedge.stance(parcel.cat), travel).corners())
   for i, corners in shapes {
@@ -58,8 +57,13 @@ fn expect_no_overlap(parcel: Parcel, wiggle: Wiggle, travel: F64) {
 }
 
 fn expect_good_wiggles(parcel: Parcel) {
-  for motion in Jolt.all.filter_map(jolt => parcel.escape(jolt)) {
-    wiggle = Wiggle(parcel, Glide(parcel, motion))
+  for escape in Jolt.all.filter_map(jolt => Escape.under(parcel, jolt)) {
+    // A contact's direction is rounded, by up to 0.71 in 500.
+    for Stance { tip, angle } in stances(parcel) {
+      expect escape.glide.velocity_at(tip).dot(vector.heading(angle)) > -0.0015
+    }
+
+    wiggle = Wiggle(escape)
     expect wiggle.travel >= 3
     for share in [0.23, 0.61, 1.0] {
       expect_no_overlap(parcel, wiggle, F64(wiggle.travel) * share)
