@@ -1,15 +1,14 @@
 // The parcel that's being packed, and what the player's hands are doing to it.
-import extra/undo
 import ./cat { Cat }
 import ./drag { Drag }
 import ./orders { Order }
 import ./parcel { Parcel }
+import ./shipment { Shipment }
 import ./vector { Vector }
 import ./wedge { Wedge }
 import ./wording
 
-// This is the parcel as it was when a wedge was last let go.
-var settled = Parcel(Cat(:sitting), 6)
+var shipment = Shipment(Parcel(Cat(:sitting), 6))
 var pointer_id = 0
 var complaint: Text? = none
 
@@ -17,11 +16,13 @@ pub var in_hand: Drag? = none
 pub var selected: Int? = none
 pub var hints: List<Wedge> = []
 pub var unseen_hints: List<Wedge> = []
-pub var is_sealed = false
-pub var history = undo.History<Parcel>.new()
 
-// During a drag, the whole page shows what letting go would do.
-pub live packing = if @in_hand is some(held) { held.dropped(@settled) } else { @settled }
+live settled = @shipment.settled
+
+pub live is_sealed = @shipment.is_sealed
+pub live can_undo = @shipment.history.can_undo()
+pub live can_redo = @shipment.history.can_redo()
+pub live packing = @shipment.shown(@in_hand)
 pub live hand_stance = @in_hand.map(held => held.stance(@settled))
 pub live hand_refusal = if @in_hand is some(held) { held.refusal(@settled) } else { none }
 pub live selected_wedge = if @selected is some(slot) { @packing.slots[slot] } else { none }
@@ -34,9 +35,7 @@ pub live notice: Text? = if @hand_refusal is some(refusal) {
 
 pub fn start(order: Order) {
   let_go()
-  @settled = Parcel(order.cat, order.terms.dealt)
-  @is_sealed = false
-  @history.clear()
+  @shipment = Shipment(Parcel(order.cat, order.terms.dealt))
   @hints = []
   @unseen_hints = order.plan
 }
@@ -55,12 +54,12 @@ pub fn let_go() {
 // Closes the box if the parcel passes, and returns whether it did.
 pub fn seal() -> Bool {
   let_go()
-  @is_sealed = @settled.passes()
-  if not @is_sealed { @complaint = wording.still_loose }
-  @is_sealed
+  passes = @shipment.seal()
+  if not passes { @complaint = wording.still_loose }
+  passes
 }
 
-pub fn unseal() { @is_sealed = false }
+pub fn unseal() { @shipment.unseal() }
 
 pub fn press(pointer: Int, at: Vector) {
   if @is_sealed { return }
@@ -77,9 +76,10 @@ pub fn move(pointer: Int, at: Vector) {
 }
 
 pub fn release(pointer: Int) {
-  if pointer != @pointer_id or @in_hand is none { return }
+  if pointer != @pointer_id { return }
+  held = @in_hand else return
   @complaint = @notice
-  settle(@packing)
+  @shipment.end_drag(held)
   @in_hand = none
 }
 
@@ -115,26 +115,14 @@ pub fn turn(degrees: Int) {
   put(slot, wedge.turned(degrees))
 }
 
-fn put(slot: Int, wedge: Wedge) {
-  var changed = @settled
-  @complaint = changed.put(slot, wedge).map(wording.refusal)
-  settle(changed)
-}
+fn put(slot: Int, wedge: Wedge) { @complaint = @shipment.put(slot, wedge).map(wording.refusal) }
 
-pub fn remove() {
-  var changed = @settled
-  changed.take_back(@selected else return)
-  settle(changed)
-}
+pub fn remove() { @shipment.take_back(@selected else return) }
 
 pub fn show_hint() {
   if @unseen_hints.pop() is some(hint) { @hints.push(hint) }
 }
 
-pub fn clear() { settle(Parcel(@settled.cat, @settled.dealt)) }
-pub fn step_back() { @history.undo(edit @settled) }
-pub fn step_forward() { @history.redo(edit @settled) }
-
-fn settle(take changed: Parcel) {
-  if changed.slots != @settled.slots { @history.record(replace(edit @settled, changed)) }
-}
+pub fn clear() { @shipment.clear() }
+pub fn step_back() { @shipment.step_back() }
+pub fn step_forward() { @shipment.step_forward() }

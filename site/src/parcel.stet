@@ -41,6 +41,12 @@ pub fn Parcel.new(take cat: Cat, dealt: Size) -> Parcel {
   Parcel { cat: Frozen.of(cat), dealt, slots: List<Wedge?>.filled(dealt, none) }
 }
 
+pub fn Parcel.emptied(self) -> Parcel {
+  claim result.dealt == @dealt and result.left() == @dealt and identical(result.cat, @cat)
+
+  Parcel { ..self, slots: List<Wedge?>.filled(@dealt, none) }
+}
+
 pub fn Parcel.placed(self) -> List<Wedge> {
   claim result.size + @left() == @dealt
   claim every wedge in result { @slots.has(some(wedge)) }

@@ -13,6 +13,12 @@ pub live books = @saved.value
 pub live firmness = grip.grip(bench.packing.pushes())
 pub live bill = Bill(bench.packing, @order.terms.firm_grip)
 
+// Whatever the player does, Undo included, the box holds this order's cat and its deal of wedges.
+tested claim bench.packing.dealt == @order.terms.dealt
+
+tested claim bench.packing.cat.pose == @order.cat.pose
+  and bench.packing.cat.angle == @order.cat.angle
+
 task resume { take_order(@books.first_unshipped()) }
 
 fn take_order(number: Number) {

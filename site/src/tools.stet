@@ -36,8 +36,8 @@ fn can_use(tool: Tool) -> Bool {
   match tool {
     :add => bench.packing.left() > 0
     :move_back | :move_on | :turn_back | :turn_on | :remove => bench.selected_wedge is not none
-    :undo => bench.history.can_undo()
-    :redo => bench.history.can_redo()
+    :undo => bench.can_undo
+    :redo => bench.can_redo
     :clear => bench.packing.left() < bench.packing.dealt
     :hint => not bench.unseen_hints.is_empty()
     :let_go => bench.selected is not none

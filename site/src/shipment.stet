@@ -1,0 +1,75 @@
+// One order's box, from the first wedge until it's taped shut.
+import extra/undo
+import ./drag { Drag }
+import ./parcel { Parcel }
+import ./wedge { Refusal, Wedge }
+
+// `settled` is the parcel as it was when a wedge was last let go.
+pub type Shipment {
+  pub readonly settled: Parcel,
+  pub readonly is_sealed: Bool,
+  pub readonly history: undo.History<Parcel>,
+}
+  // The box is only ever sealed on a parcel that passes.
+  claim if @is_sealed { @settled.passes() }
+  // Nothing reaches into a sealed box.
+  claim every method {
+    if old @is_sealed { identical(@settled, old @settled) }
+  }
+
+pub fn Shipment.new(take parcel: Parcel) -> Shipment {
+  claim identical(result.settled, parcel) and not result.is_sealed
+
+  Shipment { settled: parcel, is_sealed: false, history: undo.History<Parcel>.new() }
+}
+
+// During a drag, the whole page shows what letting go would do.
+pub fn Shipment.shown(self, in_hand: Drag?) -> Parcel {
+  claim if @is_sealed or in_hand is none { identical(result, @settled) }
+  claim result.dealt == @settled.dealt and identical(result.cat, @settled.cat)
+
+  if not @is_sealed and in_hand is some(held) { held.dropped(@settled) } else { @settled }
+}
+
+pub fn Shipment.seal(edit self) -> Bool {
+  claim result == @settled.passes() and @is_sealed == result
+  claim identical(@settled, old @settled)
+
+  @is_sealed = @settled.passes()
+  @is_sealed
+}
+
+pub fn Shipment.unseal(edit self) { @is_sealed = false }
+
+pub fn Shipment.put(edit self, slot: Int, wedge: Wedge) -> Refusal? {
+  var changed = @settled
+  refusal = changed.put(slot, wedge)
+  @settle(changed)
+  refusal
+}
+
+pub fn Shipment.take_back(edit self, slot: Int) {
+  var changed = @settled
+  changed.take_back(slot)
+  @settle(changed)
+}
+
+pub fn Shipment.end_drag(edit self, held: Drag) { @settle(held.dropped(@settled)) }
+pub fn Shipment.clear(edit self) { @settle(@settled.emptied()) }
+
+fn Shipment.settle(edit self, take changed: Parcel) {
+  // No move swaps the cat, or changes how many wedges were dealt.
+  proved require changed.dealt == @settled.dealt and identical(changed.cat, @settled.cat)
+  claim if not @is_sealed { @settled.slots == changed.slots }
+
+  if @is_sealed or changed.slots == @settled.slots { return }
+  @history.record(replace(edit @settled, changed))
+}
+
+pub fn Shipment.step_back(edit self) {
+  if not @is_sealed { @history.undo(edit @settled) }
+}
+
+pub fn Shipment.step_forward(edit self) {
+  if not @is_sealed { @history.redo(edit @settled) }
+}
