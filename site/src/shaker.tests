@@ -1,6 +1,7 @@
 import test_tabs { BrowserTab, css, open_tab, wait }
 import ./foam { Stance }
 import ./player { carry, click_at, drawn }
+import ./ruler { depth_in }
 import ./vector { Vector }
 
 with test_tabs
@@ -83,6 +84,29 @@ test "as it's drawn, an antique touches her wedges and never moves toward the pi
     expect moved(wedge.tip, cat).distance_to(pin) > 47.8
     expect drawn(tab, "#wedge-{slot}").behind(48).distance_to(pin) < 0.05
   }
+}
+
+test "as it's drawn, her hind leg comes up to a wedge's heel and no further" {
+  set_time_limit(120s)
+  tab = player.open_at_order(3)
+  tab.set_frame_rate(10)
+  click_at(tab, 52, 102)
+  expect player.tally(tab) == "1 + 4"
+  expect tab.attribute(css("#wedge-0 .foam"), "d") == "M0 0L-62 21V-21Z"
+  resting = drawn_outline(tab)
+  var leftmost = 0.0
+  for _ in 0..15 {
+    wait(100ms)
+    (cat, wedge) = (drawn(tab, "#cat"), drawn(tab, "#wedge-0"))
+    outline = resting.map(point => moved(point, cat))
+    corners = ruler.placed("0,0 -62,21 -62,-21", wedge.tip, wedge.angle)
+    for corner in corners { expect depth_in(outline, corner) < 1.5 }
+    for point in outline { expect depth_in(corners, point) < 1.5 }
+
+    leftmost = min(leftmost, cat.tip.x)
+  }
+
+  expect leftmost < -10.0
 }
 
 test "a tilted wedge rocks to follow her as she slips past it" {

@@ -38,3 +38,19 @@ test "after six orders come the antiques, and the earlier cats can still be reac
   expect tab.is_visible("Order 5, to Salem") and tally(tab) == "0 + 4"
   expect tab.count(css("#cat .crack")) == 0
 }
+
+test "repacking an earlier cat raises her own stars, and no other order's" {
+  set_time_limit(120s)
+  tab = open_at_order(4)
+  tab.click("Order 2, Biscuit, 2 stars")
+  wait(500ms)
+  for slot in 0..4 { _ = player.follow_hint(tab, slot) }
+
+  tab.click("Ship her")
+  tab.reload()
+  for niche in ["1, Duchess, 2", "2, Biscuit, 3", "3, Noodle, 2", "4, Lucky, 0"] {
+    expect tab.is_enabled("Order {niche} stars")
+  }
+
+  expect tab.texts(css(".takings")) == ["Earned $28"]
+}

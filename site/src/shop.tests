@@ -42,6 +42,7 @@ test "the slip shows which stars she'd earn, and a narrow hold gets no tip" {
   tab.click("Ship her")
   expect tab.texts(css(".advice"))
     == ["You made $8. A grip of 15 would earn a tip and another star."]
+  expect tab.texts(css(".takings")) == ["Earned $8"]
 }
 
 test "a held cat is shipped, and the next comes in a new pose with fresh wedges" {

@@ -147,3 +147,11 @@ test "wedges that are set as close together as they'll go still let her wiggle" 
     expect_good_wiggles(parcel)
   }
 }
+
+// `depth_of` reads low in a sharp crease. At 1.42, this is the deepest that a long search found.
+test "a tip in the crease of a sleeping cat's neck stays within the line around her" {
+  var parcel = Parcel(Cat(:sleeping, angle: 90), 2)
+  expect parcel.put(0, Wedge { spot: 99, tilt: -10 }) is none
+  expect parcel.put(1, Wedge { spot: 181, tilt: 30 }) is none
+  expect_good_wiggles(parcel)
+}
