@@ -202,3 +202,32 @@ pub proof fn not_parallel(first: Push, second: Push, motion: AnyMotion) {
   // If the line were zero, these three would make every part of `first` zero.
   prove first.turn * b - second.turn * a == motion.x * line.y - motion.y * line.x
 }
+
+// Three wedges are never enough, wherever they are and whichever way they point.
+pub proof fn takes_four(pushes: [Push]) {
+  require pushes.size < 4
+  claim not blocks_everything(pushes)
+
+  (a, b, c) = (pushes.get(0) else Push {}, pushes.get(1) else Push {}, pushes.get(2) else Push {})
+  line = along_both(a, b)
+  way = if parting(c, line) >= 0 {
+    line
+  } else {
+    AnyMotion { x: -line.x, y: -line.y, turn: -line.turn }
+  }
+
+  prove parting(a, way) == 0 and parting(b, way) == 0 and parting(c, way) >= 0
+  prove not is_still(way) and is_free(pushes, way)
+}
+
+// Any two wedges leave a line to move on, and a third can block only one end of it.
+spec fn along_both(a: Push, b: Push) -> AnyMotion {
+  opaque
+
+  claim not is_still(result) and parting(a, result) == 0 and parting(b, result) == 0
+
+  if not is_still(crossed(a, b)) { return crossed(a, b) }
+  if a.x != 0 or a.y != 0 { return AnyMotion { x: -a.y, y: a.x, turn: 0 } }
+  if b.x != 0 or b.y != 0 { return AnyMotion { x: -b.y, y: b.x, turn: 0 } }
+  AnyMotion { x: 1, y: 0, turn: 0 }
+}

@@ -121,8 +121,14 @@ pub fn Parcel.pushes(self) -> List<Push> { @placed().map(wedge => wedge.contact(
 
 pub fn Parcel.passes(self) -> Bool {
   claim result == blocks_everything(@placed().map(wedge => wedge.contact(@cat).push()))
+  claim if result { @dealt - @left() >= 4 }
 
-  hold.is_held(@pushes())
+  pushes = @pushes()
+  if pushes.size < 4 {
+    proof hold_theory.takes_four(pushes)
+  }
+
+  hold.is_held(pushes)
 }
 
 pub fn Parcel.escape(self, jolt: Jolt) -> Motion? {
