@@ -128,6 +128,7 @@ proof fn in_proportion(first: Push, second: Push, motion: AnyMotion, a: Push, b:
   claim parting(a, motion) * parting(b, line) == parting(b, motion) * parting(a, line)
   claim if parting(a, line) == 0 and not is_still(line) { parting(a, motion) == 0 }
 
+  // The cross product of the motion and the line is zero.
   prove motion.x * line.y == motion.y * line.x
   prove motion.y * line.turn == motion.turn * line.y
   prove motion.turn * line.x == motion.x * line.turn  // Together, these say that they're parallel.
@@ -196,6 +197,8 @@ pub proof fn not_parallel(first: Push, second: Push, motion: AnyMotion) {
   claim not is_still(line)
 
   (a, b) = (parting(first, motion), parting(second, motion))
+
+  // Cross the motion with the line, one part at a time.
   prove first.x * b - second.x * a == motion.y * line.turn - motion.turn * line.y
   prove first.y * b - second.y * a == motion.turn * line.x - motion.x * line.turn
 
