@@ -11,7 +11,7 @@ pub const longest_travel = 16
 // A shorter wiggle than this couldn't be seen.
 const shortest_travel = 3
 
-// A corner may sink this far into the cat, which is well within the line that's drawn around her.
+// A corner may sink this far into the cat, which leaves it within the line that's drawn around her.
 const tolerance = 0.3
 
 // A steady slide or turn. For each unit of travel, the middle of the box moves by `velocity`, and
