@@ -155,3 +155,18 @@ test "a tip in the crease of a sleeping cat's neck stays within the line around 
   expect parcel.put(1, Wedge { spot: 181, tilt: 30 }) is none
   expect_good_wiggles(parcel)
 }
+
+test "a tip in that crease sinks no more than 0.3 deeper than it rests" {
+  var parcel = Parcel(Cat(:sleeping, angle: 90), 2)
+  expect parcel.put(0, Wedge { spot: 99, tilt: -10 }) is none
+  expect parcel.put(1, Wedge { spot: 181, tilt: 30 }) is none
+  resting = stances(parcel)[0]
+  limit = depth_in(parcel.cat.spots.map(spot => spot.at), resting.tip) + 0.3
+  for escape in Jolt.all.filter_map(jolt => Escape.under(parcel, jolt)) {
+    wiggle = Wiggle(escape)
+    for step in 1..=wiggle.travel {
+      outline = parcel.cat.spots.map(spot => escape.glide.carry(spot.at, F64(step)))
+      expect depth_in(outline, wiggle.stance(resting, F64(step)).tip) <= limit
+    }
+  }
+}
