@@ -1,3 +1,4 @@
+import random
 import ./ruler
 
 test "every cat has two ears and a tail" {
@@ -44,6 +45,32 @@ test "every spot of every pose faces into her" {
     expect ruler.depth_in(line, spot.at - step) == 0.0
     expect cat.depth_of(spot.at + step).is_near(1.0, 0.001)
   }
+}
+
+// The claims about a wiggle measure with `depth_of`, so they're only as good as it is.
+fn expect_true_depths(cat: Cat) {
+  line = cat.spots.map(spot => spot.at)
+  var rng = random.new(1)
+  for spot in cat.spots {
+    for reach in [1.0, 4.0, 80.0] {
+      point = spot.at + vector.heading(360.0 * rng.float()) * (reach * rng.float())
+      expect max(cat.depth_of(point), 0.0).is_near(ruler.depth_in(line, point), 0.000001)
+    }
+  }
+}
+
+test "all around every pose, a point is as deep inside her as a ruler says" {
+  expect_true_depths(Cat(each(Pose.all), angle: each(0, 75, 210)))
+}
+
+test "depths are true for outlines with far sharper creases and points than any pose has" {
+  var rng = random.new(each(1..=6)), corners = List<Corner>()
+  for angle in 0..360 by 20 {
+    radius = if angle % 40 == 0 { rng.between(100, 200) } else { rng.between(20, 60) }
+    corners.push(Corner { at: vector.heading(F64(angle)) * F64(radius), part: :body })
+  }
+
+  expect_true_depths(Cat { pose: :loaf, angle: 0, spots: outline.spots_around(corners) })
 }
 
 test "a crack makes eleven spots fragile on each side of its middle" {
