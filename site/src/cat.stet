@@ -31,8 +31,18 @@ pub fn Cat.nearest_spot(self, point: Vector) -> Int {
 
 // How far inside her outline a point is. It's negative for a point that's outside.
 pub fn Cat.depth_of(self, point: Vector) -> F64 {
-  spot = @spots[@nearest_spot(point)]
-  (point - spot.at).dot(vector.heading(F64(spot.inward)))
+  var offset = Vector { x: F64.infinity() }, inward = 0
+  for i, from in @spots {
+    to = @spots[@spot_after(i, 1)]
+    side = to.at - from.at
+    share = ((point - from.at).dot(side) / side.dot(side)).clamp(0.0, 1.0)
+    gap = point - (from.at + side * share)
+    if gap.dot(gap) < offset.dot(offset) {
+      (offset, inward) = (gap, if share < 0.5 { from.inward } else { to.inward })
+    }
+  }
+
+  if offset.dot(vector.heading(F64(inward))) < 0.0 { -offset.length() } else { offset.length() }
 }
 
 // The spot that's some steps clockwise from another.

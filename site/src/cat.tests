@@ -43,7 +43,7 @@ test "every spot of every pose faces into her" {
     // An ear comes to a point, and a step in from there is closer to its sides.
     expect ruler.depth_in(line, spot.at + step) > if spot.part == :ear { 0.89 } else { 0.9 }
     expect ruler.depth_in(line, spot.at - step) == 0.0
-    expect cat.depth_of(spot.at + step).is_near(1.0, 0.001)
+    expect cat.depth_of(spot.at + step).is_near(ruler.depth_in(line, spot.at + step), 0.001)
   }
 }
 

@@ -148,18 +148,11 @@ test "wedges that are set as close together as they'll go still let her wiggle" 
   }
 }
 
-// `depth_of` reads low in a sharp crease. At 1.42, this is the deepest that a long search found.
-test "a tip in the crease of a sleeping cat's neck stays within the line around her" {
+test "a tip in the crease of a sleeping cat's neck sinks no more than 0.3 deeper than it rests" {
   var parcel = Parcel(Cat(:sleeping, angle: 90), 2)
   expect parcel.put(0, Wedge { spot: 99, tilt: -10 }) is none
   expect parcel.put(1, Wedge { spot: 181, tilt: 30 }) is none
   expect_good_wiggles(parcel)
-}
-
-test "a tip in that crease sinks no more than 0.3 deeper than it rests" {
-  var parcel = Parcel(Cat(:sleeping, angle: 90), 2)
-  expect parcel.put(0, Wedge { spot: 99, tilt: -10 }) is none
-  expect parcel.put(1, Wedge { spot: 181, tilt: 30 }) is none
   resting = stances(parcel)[0]
   limit = depth_in(parcel.cat.spots.map(spot => spot.at), resting.tip) + 0.3
   for escape in Jolt.all.filter_map(jolt => Escape.under(parcel, jolt)) {
