@@ -116,6 +116,11 @@ pub fn Drag.dropped(self, parcel: Parcel) -> Parcel {
     :adrift(_) => result.slots.get(@slot) is some(none)
   }
 
+  // A click that only selects a wedge never disturbs the packing.
+  claim if @at == @start and parcel.slots.get(@slot) is some(some(_)) {
+    result.slots == parcel.slots
+  }
+
   claim result.dealt == parcel.dealt and identical(result.cat, parcel.cat)
   claim every other in 0..parcel.dealt {
     other == @slot or result.slots[other] == parcel.slots[other]
