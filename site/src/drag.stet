@@ -13,6 +13,9 @@ const grab_range = 38.0
 const snap_range = 75.0
 const hint_range = 36
 
+// A finger may wobble this far during a tap.
+const tap_range = 8.0
+
 // A wedge doesn't jump when it's picked up, but drifts under the pointer over this distance.
 const drift_distance = 160.0
 
@@ -62,6 +65,7 @@ fn slot_under(parcel: Parcel, point: Vector) -> Int? {
 }
 
 pub fn Drag.aim(self, parcel: Parcel) -> Aim {
+  if @at == @start and parcel.slots[@slot] is some(wedge) { return :against(wedge) }
   match @grasp {
     :carry(to_tip) => @carried(parcel, to_tip)
     :turn(wedge) => {
@@ -76,7 +80,8 @@ fn Drag.carried(self, parcel: Parcel, to_tip: Vector) -> Aim {
   tip = @at + to_tip * max(0.0, 1.0 - @at.distance_to(@start) / drift_distance)
   nearest_hint = @hints.min_by(hint => distance_to_hint(parcel, hint, tip))
   if nearest_hint is some(hint) and distance_to_hint(parcel, hint, tip) < hint_range {
-    return :against(hint)
+    is_tap = @at.distance_to(@start) < tap_range
+    return :against(if is_tap and parcel.slots[@slot] is some(wedge) { wedge } else { hint })
   }
 
   if parcel.cat.depth_of(tip) > -snap_range {
