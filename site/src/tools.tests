@@ -1,5 +1,7 @@
-import test_tabs { css, open_tab, wait }
+import test_tabs { BrowserTab, css, open_tab, wait }
+import ./foam { Stance }
 import ./player { carry, click_at, drawn, is_wedge_at, pack_sitting_cat, tally }
+import ./vector
 
 with test_tabs
 
@@ -88,4 +90,47 @@ test "a click on a wedge, or a drop that's refused, isn't a step to undo" {
   player.drag(tab, (30, 250), (200, 150))
   tab.click("Undo")
   expect tally(tab) == "0 + 6" and tab.is_disabled("Undo")
+}
+
+// Presses each key for as long as that brings the first wedge closer to where it's wanted.
+fn close_in(tab: BrowserTab, keys: [Str], gap: fn(Stance) -> F64) {
+  for key in keys {
+    loop {
+      before = drawn(tab, "#wedge-0")
+      if gap(before) == 0.0 { return }
+      tab.press(key)
+      after = drawn(tab, "#wedge-0")
+      if gap(after) < gap(before) { continue }
+      if after != before { tab.press("ctrl+z") }
+      break
+    }
+  }
+}
+
+fn steer(tab: BrowserTab, wanted: Stance) {
+  close_in(
+    tab,
+    ["right", "left", "shift+right", "shift+left"],
+    at => at.tip.distance_to(wanted.tip),
+  )
+  close_in(
+    tab,
+    ["down", "up", "shift+down", "shift+up"],
+    at => vector.wrapped(at.angle - wanted.angle).abs(),
+  )
+}
+
+test "the keys alone can set a wedge on a hint" {
+  set_time_limit(120s)
+  tab = player.open_at_order(4)
+  for key in ["h", "h", "n"] { tab.press(key) }
+
+  hint = drawn(tab, "#hint-1")
+  for _ in 0..200 {
+    if drawn(tab, "#wedge-0").tip.distance_to(hint.tip) < 12.0 { break }
+    tab.press("right")
+  }
+
+  steer(tab, hint)
+  expect drawn(tab, "#wedge-0") == hint
 }
