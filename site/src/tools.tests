@@ -1,3 +1,4 @@
+import random
 import test_tabs { BrowserTab, css, open_tab, wait }
 import ./foam { Stance }
 import ./player { carry, click_at, drawn, is_wedge_at, pack_sitting_cat, tally }
@@ -133,4 +134,24 @@ test "the keys alone can set a wedge on a hint" {
 
   steer(tab, hint)
   expect drawn(tab, "#wedge-0") == hint
+}
+
+test "wherever the mouse can move and turn a wedge to, the keys can too" {
+  set_time_limit(120s)
+  tab = open_tab("/")
+  click_at(tab, -30, 215)
+  var rng = random.new(1)
+  for _ in 0..6 {
+    start = drawn(tab, "#wedge-0")
+    middle = start.behind(36)
+    player.drag(tab, (middle.x, middle.y), (middle.x + F64(rng.between(-25, 25)), middle.y))
+    knob = drawn(tab, "#wedge-0").behind(88)
+    player.drag(tab, (knob.x, knob.y), (knob.x + F64(rng.between(-20, 20)), knob.y))
+    wanted = drawn(tab, "#wedge-0")
+    expect wanted != start
+    while drawn(tab, "#wedge-0") != start { tab.click("Undo") }
+
+    steer(tab, wanted)
+    expect drawn(tab, "#wedge-0") == wanted
+  }
 }
