@@ -12,6 +12,10 @@ pub table Tool | label: Str                         | keys: Keys {
   move_on      | "Move clockwise around her"        | "right"
   turn_back    | "Turn the wedge counterclockwise"  | "up"
   turn_on      | "Turn the wedge clockwise"         | "down"
+  nudge_back   | "Move a little counterclockwise"   | "shift+left"
+  nudge_on     | "Move a little clockwise"          | "shift+right"
+  tweak_back   | "Turn a little counterclockwise"   | "shift+up"
+  tweak_on     | "Turn a little clockwise"          | "shift+down"
   remove       | "Put the wedge back"               | "backspace"
   undo         | "Undo"                             | "mod+z"
   redo         | "Redo"                             | "mod+shift+z"
@@ -36,6 +40,7 @@ fn can_use(tool: Tool) -> Bool {
   match tool {
     :add => bench.packing.left() > 0
     :move_back | :move_on | :turn_back | :turn_on | :remove => bench.selected_wedge is not none
+    :nudge_back | :nudge_on | :tweak_back | :tweak_on => bench.selected_wedge is not none
     :undo => bench.can_undo
     :redo => bench.can_redo
     :clear => bench.packing.left() < bench.packing.dealt
@@ -52,6 +57,10 @@ fn use(tool: Tool) {
     :move_on => bench.slide(spots_per_step)
     :turn_back => bench.turn(-degrees_per_step)
     :turn_on => bench.turn(degrees_per_step)
+    :nudge_back => bench.slide(-1)
+    :nudge_on => bench.slide(1)
+    :tweak_back => bench.turn(-1)
+    :tweak_on => bench.turn(1)
     :remove => bench.remove()
     :undo => bench.step_back()
     :redo => bench.step_forward()
