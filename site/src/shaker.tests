@@ -129,6 +129,14 @@ test "for someone who prefers less motion, she wiggles just once" {
   expect furthest(tab) == at_rest
 }
 
+test "someone who prefers less motion can see the same wiggle again" {
+  tab = open_tab("/")
+  tab.set_reduced_motion(true)
+  wait(2s)
+  tab.click("Jolt left: 100% loose")
+  expect furthest(tab).tip.x < -15.0
+}
+
 test "the slip names the way that she goes" {
   tab = open_tab("/")
   for way in ["up", "right", "down"] {
