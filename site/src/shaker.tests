@@ -1,3 +1,4 @@
+import random
 import test_tabs { BrowserTab, css, open_tab, wait }
 import ./foam { Stance }
 import ./player { carry, click_at, drawn }
@@ -135,6 +136,24 @@ test "someone who prefers less motion can see the same wiggle again" {
   wait(2s)
   tab.click("Jolt left: 100% loose")
   expect furthest(tab).tip.x < -15.0
+}
+
+test "every press of a loose jolt plays a whole wiggle, whatever was playing before" {
+  set_time_limit(120s)
+  tab = open_tab("/")
+  tab.set_reduced_motion(each(false, true))
+  tab.set_frame_rate(10)
+  var rng = random.new(1)
+  for jolt in 1..=6 {
+    for _ in 0..2 {
+      wait(100ms * rng.below(10))
+      tab.click(css(".jolt:nth-child({jolt})"))
+      expect drawn(tab, "#cat") == at_rest
+      wait(900ms)
+      cat = drawn(tab, "#cat")
+      expect cat.tip.length() > 14.0 or cat.angle.abs() > 3.0
+    }
+  }
 }
 
 test "the slip names the way that she goes" {
