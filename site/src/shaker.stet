@@ -8,6 +8,7 @@ const swing_ms = 1100.0
 const rest = 300ms
 
 var asked: Jolt? = none
+var times_asked = 0
 var swing: Swing = 0.0
 
 pub live escape = Escape.choose(bench.packing, @asked)
@@ -18,11 +19,14 @@ pub live acted = if bench.in_hand is none { @escape.map(way => Wiggle(way)) } el
 
 pub live travel = @acted?.travel_at(@swing) else 0.0
 
-pub fn ask(jolt: Jolt) { @asked = jolt }
+pub fn ask(jolt: Jolt) {
+  @asked = jolt
+  @times_asked += 1
+}
 
 task act_out {
   run while @acted is not none
-  restart on @acted
+  restart on @acted, @times_asked
 
   loop {
     @swing = 0.0
