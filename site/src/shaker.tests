@@ -168,3 +168,19 @@ test "the slip names the way that she goes" {
   tab.click(css(".jolt:nth-child(3)"))
   expect tab.texts(css(".verdict p")) == ["She can swing up and right."]
 }
+
+// The pointer can't reach the middle of the cross if anything lies over it.
+fn expect_cross_in_sight(tab: BrowserTab) {
+  expect tab.has_text(css(".verdict"), "around the red cross")
+  cross = tab.bounding_box(css(".pivot"))
+  tab.point_at(css(".pivot"), cross.width / 2.0, cross.height / 2.0)
+  expect tab.count(css(".pivot:hover")) == 1
+}
+
+test "the red cross isn't hidden by the wedge at her neck" {
+  tab = open_tab("/")
+  click_at(tab, 21, -64)
+  tab.click(css(".jolt:nth-child(2)"))
+  expect drawn(tab, ".pivot").tip.distance_to(drawn(tab, "#wedge-0").behind(46)) < 8.0
+  expect_cross_in_sight(tab)
+}
