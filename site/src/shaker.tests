@@ -1,9 +1,12 @@
 import random
 import test_tabs { BrowserTab, css, open_tab, wait }
+import ./cat { Cat }
 import ./foam { Stance }
+import ./parcel { Parcel }
 import ./player { carry, click_at, drawn }
 import ./ruler { depth_in }
 import ./vector { Vector }
+import ./wedge { Wedge }
 
 with test_tabs
 
@@ -183,4 +186,30 @@ test "the red cross isn't hidden by the wedge at her neck" {
   tab.click(css(".jolt:nth-child(2)"))
   expect drawn(tab, ".pivot").tip.distance_to(drawn(tab, "#wedge-0").behind(46)) < 8.0
   expect_cross_in_sight(tab)
+}
+
+// Draws packings until she twists about a point that's so far behind the last wedge's tip.
+fn twisting_behind(distance: F64, edit rng: random.Rng) -> List<Stance> {
+  var parcel = Parcel(Cat(:sitting), 3)
+  loop {
+    _ = parcel.put(rng.below(3), Wedge { spot: rng.below(parcel.cat.spots.size) })
+    stances = parcel.placed().map(wedge => wedge.stance(parcel.cat))
+    pivot = Escape.under(parcel, :right)?.glide.pivot() else continue
+    if pivot.distance_to(stances[stances.size - 1].behind(distance)) < 6.0 { return stances }
+  }
+}
+
+test "the red cross is in sight on any part of a wedge, and on its knob" {
+  set_time_limit(120s)
+  tab = open_tab("/")
+  var rng = random.new(1)
+  for distance in [12.0, 24.0, 36.0, 48.0, 56.0, 88.0] {
+    stances = twisting_behind(distance, edit rng)
+    for stance in stances { click_at(tab, stance.tip.x, stance.tip.y) }
+
+    tab.click(css(".jolt:nth-child(2)"))
+    expect drawn(tab, ".pivot").tip.distance_to(drawn(tab, ".selected").behind(distance)) < 6.0
+    expect_cross_in_sight(tab)
+    tab.click("Put every wedge back")
+  }
 }
