@@ -1,7 +1,7 @@
 // The picture that the game is played on.
 import ./bench
 import ./carton { Carton, Lid }
-import ./escape_marks { EscapeMarks }
+import ./escape_marks { Arrows, Cross }
 import ./figurine { Cracks, Figurine, Glazes, Mood }
 import ./label { Label }
 import ./pieces { Tray, Wedges }
@@ -40,6 +40,7 @@ pub view Board() {
         <text class="coaching" y="262">"Drag wedges against her until she can't move."</text>
       }
       <Wedges/>
+      if shaker.glide?.pivot() is some(pivot) { <Cross pivot={pivot}/> }
       if bench.is_sealed { <Lid/> }
     </svg>
     if bench.is_sealed { <Label/> }
@@ -57,7 +58,7 @@ view CatInBox() {
   <g id="cat" transform={svg_text.transform(@shift, @twist)}>
     <Figurine pose={@cat.pose} angle={@cat.angle} mood={mood()}/>
     <Cracks cat={@cat}/>
-    if shaker.glide is some(glide) { <EscapeMarks parcel={bench.packing} glide={glide}/> }
+    if shaker.glide is some(glide) { <Arrows parcel={bench.packing} glide={glide}/> }
   </g>
 }
 

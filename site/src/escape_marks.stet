@@ -7,7 +7,7 @@ import ./wiggle { Glide }
 
 const spots_between_arrows = 17
 
-pub view EscapeMarks(parcel: Parcel, glide: Glide) {
+pub view Arrows(parcel: Parcel, glide: Glide) {
   live cat = parcel.cat
 
   <g aria-hidden="true">
@@ -26,12 +26,13 @@ pub view EscapeMarks(parcel: Parcel, glide: Glide) {
         d="M0 0H{length.to_fixed(1)}m-6-5 6 5-6 5"
       />
     }
-    if glide.pivot() is some(pivot) {
-      <g class="pivot" transform={svg_text.transform(pivot, 0.0)}>
-        <circle r="12"/>
-        <path d="M-6 0H6M0-6V6"/>
-      </g>
-    }
+  </g>
+}
+
+pub view Cross(pivot: Vector) {
+  <g class="pivot" transform={svg_text.transform(pivot, 0.0)} aria-hidden="true">
+    <circle r="12"/>
+    <path d="M-6 0H6M0-6V6"/>
   </g>
 }
 

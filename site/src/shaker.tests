@@ -186,6 +186,12 @@ test "the red cross isn't hidden by the wedge at her neck" {
   tab.click(css(".jolt:nth-child(2)"))
   expect drawn(tab, ".pivot").tip.distance_to(drawn(tab, "#wedge-0").behind(46)) < 8.0
   expect_cross_in_sight(tab)
+
+  // The wedge can still be picked up through it.
+  tab.pointer_down()
+  tab.point_at(player.board, 280, -250)
+  tab.pointer_up()
+  expect player.tally(tab) == "0 + 6"
 }
 
 // Draws packings until she twists about a point that's so far behind the last wedge's tip.
