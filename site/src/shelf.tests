@@ -28,6 +28,16 @@ test "choosing the cat that's on the bench leaves her wedges alone" {
   expect tally(tab) == "1 + 5"
 }
 
+test "a slip on the shelf can be taken back before the box has gone" {
+  tab = open_at_order(2)
+  tab.press("n")
+  tab.click("Order 1, Duchess, 2 stars")
+  wait(300ms)
+  tab.click("Order 2, Biscuit, 0 stars")
+  wait(500ms)
+  expect tab.is_visible("Order 2, to Santa Fe") and tally(tab) == "1 + 5"
+}
+
 test "after six orders come the antiques, and the earlier cats can still be reached" {
   tab = open_at_order(7)
   expect tab.count(css("#cat .crack")) == 3 and tab.is_disabled("Later orders")
