@@ -1,3 +1,4 @@
+import random
 import test_tabs { css, open_tab, wait }
 import ./player { click_at, open_at_order, pack_sitting_cat, tally }
 
@@ -36,6 +37,24 @@ test "a slip on the shelf can be taken back before the box has gone" {
   tab.click("Order 2, Biscuit, 0 stars")
   wait(500ms)
   expect tab.is_visible("Order 2, to Santa Fe") and tally(tab) == "1 + 5"
+}
+
+test "however fast cats are chosen, the last one ends up on the bench" {
+  set_time_limit(120s)
+  tab = open_at_order(3)
+  tab.set_frame_rate(4)
+  var rng = random.new(1), chosen = 3
+  for _ in 0..10 {
+    for _ in 0..3 {
+      chosen = rng.between(1, 3)
+      tab.click(css(".niche:nth-child({chosen})"))
+      wait(150ms * rng.below(4))
+    }
+
+    wait(500ms)
+    expect tab.has_text(css(".order"), "Order {chosen},")
+      and tab.count(css(".stage:not(.leaving)")) == 1
+  }
 }
 
 test "after six orders come the antiques, and the earlier cats can still be reached" {
