@@ -54,7 +54,7 @@ view Niche(number: Number) {
     aria-current={@is_current}
     data-tip="{number}. {@name}"
     disabled={number > shop.books.first_unshipped() and not @is_current}
-    on.click={if not @is_current { shop.change_order(number) }}
+    on.click={shop.change_order(number)}
   >
     <svg viewBox="-230 -225 460 450" aria-hidden="true">
       <Figurine pose={orders.pose_of(number)} mood={if @stars > 0 { :content } else { :watchful }}/>

@@ -26,10 +26,11 @@ fn take_order(number: Number) {
   bench.start(@order)
 }
 
-// The box that's on the bench slides away first.
+// The box that's on the bench slides away first. Choosing its own order keeps it, or calls it back.
 pub action change_order(number: Number) {
   restart if running
 
+  if number == @order.number { return }
   Window.scroll_into_view("board")
   await sleep(400ms)
   take_order(number)
