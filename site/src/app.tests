@@ -37,6 +37,12 @@ test "it fits a phone, where shipping brings the box back into view" {
   expect tab.bounding_box(css(".label")).y >= 0.0
 }
 
+test "on a phone that's held sideways, the box and the tray fit the screen" {
+  tab = open_tab("/")
+  tab.resize(640, 360)
+  expect tab.bounding_box(player.board).height <= 360.0
+}
+
 test "the sound stays off after a reload" {
   tab = open_tab("/")
   tab.click("Turn the sound off")
