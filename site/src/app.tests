@@ -43,6 +43,21 @@ test "on a phone that's held sideways, the box and the tray fit the screen" {
   expect tab.bounding_box(player.board).height <= 360.0
 }
 
+// A finger on the board drags wedges, so the page can be scrolled only from outside it.
+test "on any screen, the whole board fits, with room left for a finger to scroll by" {
+  set_time_limit(120s)
+  tab = open_tab("/")
+  for width in [320, 412, 568, 667, 844, 932, 1280] {
+    for height in [280, 375, 430, 640, 900] {
+      tab.resize(width, height)
+      board = tab.bounding_box(player.board)
+      (beside, below) = ((F64(width) - board.width) / 2.0, F64(height) - board.height)
+      expect min(beside, below) >= 0.0 and max(beside, below) >= 44.0
+      expect board.width > 0.4 * F64(min(width, height))
+    }
+  }
+}
+
 test "the sound stays off after a reload" {
   tab = open_tab("/")
   tab.click("Turn the sound off")
