@@ -41,6 +41,10 @@ test "on a phone that's held sideways, the box and the tray fit the screen" {
   tab = open_tab("/")
   tab.resize(640, 360)
   expect tab.bounding_box(player.board).height <= 360.0
+  player.pack_sitting_cat(tab)
+  tab.click("Ship her")
+  wait(1.3s)
+  expect tab.bounding_box(css(".label")).y >= 0.0 and not tab.overflows_horizontally(css(".label"))
 }
 
 // A finger on the board drags wedges, so the page can be scrolled only from outside it.

@@ -1,4 +1,13 @@
-#board { display: block; width: 100%; touch-action: none; user-select: none; outline: none }
+/* A finger on the board doesn't scroll, so the board never fills the screen. */
+#board {
+  display: block;
+  width: min(100%, (100svh - 3rem) * 0.952);
+  margin-inline: auto;
+  touch-action: none;
+  user-select: none;
+  outline: none;
+}
+
 #board.dragging, #board.dragging :global(*) { cursor: grabbing }
 .stage { position: relative }
 

@@ -10,7 +10,7 @@
   background: white;
   box-shadow: 0 2px 6px #0005;
   color: var(--ink);
-  font-size: clamp(0.82rem, 3.2vw, 1rem);
+  font-size: clamp(0.82rem, 3.2vmin, 1rem);
   text-align: center;
   translate: -50% -50%;
   rotate: -2deg;
