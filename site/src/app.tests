@@ -27,6 +27,13 @@ test "the keys do nothing behind the help" {
   expect player.tally(tab) == "1 + 5"
 }
 
+test "the help lists the keys in a narrow window too" {
+  tab = open_tab("/")
+  tab.resize(640, 400)
+  tab.click("How to play")
+  expect tab.texts(css("kbd")).has("Backspace")
+}
+
 test "it fits a phone, where shipping brings the box back into view" {
   tab = open_tab("/")
   tab.resize(360, 640)
