@@ -27,11 +27,16 @@ test "the keys do nothing behind the help" {
   expect player.tally(tab) == "1 + 5"
 }
 
-test "the help lists the keys in a narrow window too" {
+test "the help lists every tool that has a key, however narrow the window is" {
   tab = open_tab("/")
-  tab.resize(640, 400)
   tab.click("How to play")
-  expect tab.texts(css("kbd")).has("Backspace")
+  for width in [320, 640, 900, 1280] {
+    tab.resize(width, 400)
+    expect tab.texts(css("kbd")).has("Backspace")
+    for tool in tools.Tool.all {
+      expect tab.has_text(css(".help"), tool.label) == (tool.keys != "")
+    }
+  }
 }
 
 test "it fits a phone, where shipping brings the box back into view" {
