@@ -42,7 +42,7 @@ view Help(on.close) {
         "The grip is how well the wedges resist the motion that they resist least."
       </li>
     </ul>
-    <shortcuts.Sheet class="wide-only" commands={tools.commands(Tool.all)}/>
+    <shortcuts.Sheet commands={tools.commands(Tool.all)}/>
     <button class="primary" on.click={on.close()}>"Back to the bench"</button>
   </dialog.Dialog>
 }
