@@ -155,3 +155,15 @@ test "wherever the mouse can move and turn a wedge to, the keys can too" {
     expect drawn(tab, "#wedge-0") == wanted
   }
 }
+
+// Whether the wedge that has the focus is marked, either as the selected one or by a ring.
+fn is_focus_marked(tab: BrowserTab) -> Bool {
+  tab.count(css(".wedge.selected:focus, .wedge:focus .focus-ring")) == 1
+}
+
+test "a wedge that's let go of still shows that it has the focus" {
+  tab = open_tab("/")
+  tab.press("n")
+  tab.press_in(css("#wedge-0"), "escape")
+  expect tab.is_focused(css("#wedge-0")) and is_focus_marked(tab)
+}
