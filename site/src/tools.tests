@@ -167,3 +167,23 @@ test "a wedge that's let go of still shows that it has the focus" {
   tab.press_in(css("#wedge-0"), "escape")
   expect tab.is_focused(css("#wedge-0")) and is_focus_marked(tab)
 }
+
+test "whatever keys are pressed, a wedge that has the focus shows it, and no other has a ring" {
+  set_time_limit(120s)
+  tab = open_tab("/")
+  keys = ["n", "n", "tab", "shift+tab", "shift+tab", "escape", "delete", "ctrl+z", "right"]
+  var rng = random.new(1), times_focused = 0
+  for _ in 0..80 {
+    tab.press(keys[rng.below(keys.size)])
+    expect tab.count(css(".wedge:not(:focus) .focus-ring")) == 0
+    if tab.count(css(".wedge:focus")) == 0 {
+      tab.focus(css("#wedge-0"))
+      continue
+    }
+
+    times_focused += 1
+    expect is_focus_marked(tab)
+  }
+
+  expect times_focused > 40
+}
