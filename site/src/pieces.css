@@ -9,6 +9,8 @@
 .halo { stroke: #0000001f; stroke-width: 8; stroke-linejoin: round }
 .hint { fill: #ffffff30; stroke: white; stroke-width: 2; stroke-dasharray: 6 5 }
 .selected .halo { stroke: white }
+.focus-ring { display: none; stroke: white; stroke-width: 8; stroke-dasharray: 4 }
+.wedge:focus-visible:not(.selected) .focus-ring { display: inline }
 .refused .foam { fill: #ff8f7a; stroke: var(--loose) }
 
 .knob path { fill: none; stroke: white; stroke-width: 3; stroke-linecap: round; pointer-events: none }

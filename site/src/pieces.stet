@@ -61,6 +61,7 @@ view Piece(slot: Int, stance: Stance) {
     on.focus={bench.select(slot)}
   >
     <path class="halo" d={shape}/>
+    <path class="focus-ring" d={shape}/>
     <path class="foam" d={shape}/>
     <path d={shape} fill="url(#pores)"/>
     <circle class="pin" cx={-foam.pin_distance} r="5.5"/>

@@ -158,7 +158,7 @@ test "wherever the mouse can move and turn a wedge to, the keys can too" {
 
 // Whether the wedge that has the focus is marked, either as the selected one or by a ring.
 fn is_focus_marked(tab: BrowserTab) -> Bool {
-  tab.count(css(".wedge.selected:focus, .wedge:focus .focus-ring")) == 1
+  tab.is_visible(css(".wedge.selected:focus, .wedge:focus .focus-ring"))
 }
 
 test "a wedge that's let go of still shows that it has the focus" {
@@ -175,7 +175,7 @@ test "whatever keys are pressed, a wedge that has the focus shows it, and no oth
   var rng = random.new(1), times_focused = 0
   for _ in 0..80 {
     tab.press(keys[rng.below(keys.size)])
-    expect tab.count(css(".wedge:not(:focus) .focus-ring")) == 0
+    expect not tab.is_visible(css(".wedge:not(:focus) .focus-ring"))
     if tab.count(css(".wedge:focus")) == 0 {
       tab.focus(css("#wedge-0"))
       continue
