@@ -37,6 +37,7 @@ pub spec fn fits(parcel: Parcel, slot: Int, wedge: Wedge) -> Bool {
 
 pub fn Parcel.new(take cat: Cat, dealt: Size) -> Parcel {
   claim result.dealt == dealt and result.left() == dealt
+  claim identical(result.cat, Frozen.of(cat))
 
   Parcel { cat: Frozen.of(cat), dealt, slots: List<Wedge?>.filled(dealt, none) }
 }
@@ -83,6 +84,11 @@ pub fn Parcel.refusal(self, slot: Int, wedge: Wedge) -> Refusal? {
 // The first place where a wedge fits, going around the cat by so many spots at a time.
 pub fn Parcel.next_opening(self, slot: Int, from: Wedge, stride: Int) -> Wedge? {
   claim if result is some(found) { fits(self, slot, found) and found.tilt == from.tilt }
+  claim if result is none {
+    every strides in 1..=@cat.spots.size {
+      not fits(self, slot, Wedge { ..from, spot: @cat.spot_after(from.spot, strides * stride) })
+    }
+  }
 
   for strides in 1..=@cat.spots.size {
     moved = Wedge { ..from, spot: @cat.spot_after(from.spot, strides * stride) }
@@ -139,6 +145,7 @@ pub fn Parcel.escape(self, jolt: Jolt) -> Motion? {
     }
   }
 
+  claim if result is some(motion) { parting(jolt.push, exact(motion)) > 0 }
   claim if result is none {
     every other: AnyMotion { not escapes(@pushes(), jolt.push, other) }
   }

@@ -1,7 +1,7 @@
 // One order's box, from the first wedge until it's taped shut.
 import extra/undo
 import ./drag { Drag }
-import ./parcel { Parcel }
+import ./parcel { Parcel, fits }
 import ./wedge { Refusal, Wedge }
 
 // `settled` is the parcel as it was when a wedge was last let go.
@@ -26,6 +26,7 @@ pub fn Shipment.new(take parcel: Parcel) -> Shipment {
 // During a drag, the whole page shows what letting go would do.
 pub fn Shipment.shown(self, in_hand: Drag?) -> Parcel {
   claim if @is_sealed or in_hand is none { identical(result, @settled) }
+  claim if not @is_sealed and in_hand is some(held) { result.slots == held.dropped(@settled).slots }
   claim result.dealt == @settled.dealt and identical(result.cat, @settled.cat)
 
   if not @is_sealed and in_hand is some(held) { held.dropped(@settled) } else { @settled }
@@ -42,6 +43,12 @@ pub fn Shipment.seal(edit self) -> Bool {
 pub fn Shipment.unseal(edit self) { @is_sealed = false }
 
 pub fn Shipment.put(edit self, slot: Int, wedge: Wedge) -> Refusal? {
+  claim (result is none) == fits(old @settled, slot, wedge)
+  claim every i, before in (old @settled).slots {
+    @settled.slots.get(i)
+      == some(if i == slot and result is none and not @is_sealed { some(wedge) } else { before })
+  }
+
   var changed = @settled
   refusal = changed.put(slot, wedge)
   @settle(changed)
@@ -49,12 +56,22 @@ pub fn Shipment.put(edit self, slot: Int, wedge: Wedge) -> Refusal? {
 }
 
 pub fn Shipment.take_back(edit self, slot: Int) {
+  claim every i, before in (old @settled).slots {
+    @settled.slots.get(i) == some(if i == slot and not @is_sealed { none } else { before })
+  }
+
   var changed = @settled
   changed.take_back(slot)
   @settle(changed)
 }
 
-pub fn Shipment.end_drag(edit self, held: Drag) { @settle(held.dropped(@settled)) }
+pub fn Shipment.end_drag(edit self, held: Drag) {
+  // Letting go does just what the page showed that it would.
+  claim @settled.slots == (old self).shown(held).slots
+
+  @settle(held.dropped(@settled))
+}
+
 pub fn Shipment.clear(edit self) { @settle(@settled.emptied()) }
 
 fn Shipment.settle(edit self, take changed: Parcel) {
