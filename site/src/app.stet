@@ -1,10 +1,15 @@
 import widgets/tooltips
+import ./bench
 import ./board { Board }
 import ./help { HelpButton }
 import ./shelf { Shelf }
+import ./shop
 import ./slip { Slip }
 import ./sound { SoundButton }
 import ./tools { Toolbar }
+
+// Whatever the page does, a shipment is recorded only once its box has been sealed.
+claim before shop.record_shipment() { bench.seal returned true }
 
 view Page() {
   <main class="light" on.keydown={tools.press_key(event)}>

@@ -40,6 +40,10 @@ pub fn ship() {
   // On a phone, the button is a long way below the box.
   Window.scroll_into_view("board")
   if not bench.seal() { return }
+  record_shipment()
+}
+
+pub fn record_shipment() {
   (number, parcel, firm_grip) = (@order.number, bench.packing, @order.terms.firm_grip)
   @saved.change(it => it.ship(number, parcel, firm_grip))
 }

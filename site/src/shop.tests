@@ -63,6 +63,17 @@ test "a held cat is shipped, and the next comes in a new pose with fresh wedges"
   expect tab.is_visible("Order 2, to Santa Fe")
 }
 
+test "shipping in the middle of a drag records the box that's sealed, and not the one that showed" {
+  tab = open_tab("/")
+  pack_sitting_cat(tab)
+  click_at(tab, -168, 130)
+  player.carry(tab, (-200, 128), (-290, -250))
+  expect tally(tab) == "4 + 2"
+  tab.press_in("Ship her", "enter")
+  tab.pointer_up()
+  expect tally(tab) == "5 + 1" and tab.texts(css(".takings")) == ["Earned $9"]
+}
+
 test "a cat can be repacked with her wedges as they were, even if nothing can be saved" {
   tab = open_tab("/")
   tab.set_storage_full(true)
