@@ -56,6 +56,15 @@ fn expect_no_overlap(parcel: Parcel, wiggle: Wiggle, travel: F64) {
   }
 }
 
+// The claims take `rocked` on trust, so they'd let a wedge simply back out of her way.
+fn expect_wedges_stand_firm(parcel: Parcel, wiggle: Wiggle, travel: F64) {
+  for resting in stances(parcel) {
+    pin = resting.behind(48)
+    expect wiggle.stance(resting, travel).behind(48).distance_to(pin) < 0.000001
+    expect wiggle.escape.glide.carry(resting.tip, travel).distance_to(pin) > 47.9
+  }
+}
+
 fn expect_good_wiggles(parcel: Parcel) {
   for escape in Jolt.all.filter_map(jolt => Escape.under(parcel, jolt)) {
     // A contact's direction is rounded, by up to 0.71 in 500.
@@ -65,8 +74,12 @@ fn expect_good_wiggles(parcel: Parcel) {
 
     wiggle = Wiggle(escape)
     expect wiggle.travel >= 3
+    expect parcel.cat.spots.any(
+      spot => escape.glide.carry(spot.at, 3.0).distance_to(spot.at) > 2.99
+    )
     for share in [0.23, 0.61, 1.0] {
       expect_no_overlap(parcel, wiggle, F64(wiggle.travel) * share)
+      expect_wedges_stand_firm(parcel, wiggle, F64(wiggle.travel) * share)
     }
   }
 }
