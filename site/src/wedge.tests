@@ -54,7 +54,7 @@ test "at every angle, a contact is at the wedge's tip and pushes the way that it
     for tilt in -30..=30 {
       Contact { x, y, dx, dy } = contact_at(inward, tilt)
       expect (x, y) == (41, -70) and F64(dx).hypot(F64(dy)).is_near(500.0, 1.0)
-      expect vector.wrapped(F64(dy).atan2(F64(dx)).to_degrees() - F64(inward + tilt)).abs() < 0.1
+      expect vector.wrapped(F64(dy).atan2(F64(dx)).to_degrees() - F64(inward + tilt)).abs() <= 0.08
     }
   }
 }
