@@ -35,6 +35,17 @@ pub spec fn fits(parcel: Parcel, slot: Int, wedge: Wedge) -> Bool {
   }
 }
 
+// Each wedge fits where it is, on this cat and among the others.
+pub spec fn all_fit(slots: [Wedge?], cat: Cat) -> Bool {
+  every i, slot in slots {
+    if slot is some(wedge) {
+      suits(wedge, cat) and every j, held in slots {
+        if i != j and held is some(other) { are_apart(wedge, other, cat) }
+      }
+    }
+  }
+}
+
 pub fn Parcel.new(take cat: Cat, dealt: Size) -> Parcel {
   claim result.dealt == dealt and result.left() == dealt
   claim identical(result.cat, Frozen.of(cat))
@@ -46,6 +57,26 @@ pub fn Parcel.emptied(self) -> Parcel {
   claim result.dealt == @dealt and result.left() == @dealt and identical(result.cat, @cat)
 
   Parcel { ..self, slots: List<Wedge?>.filled(@dealt, none) }
+}
+
+// The same cat and deal with just these wedges, or with none unless all of them can go in.
+pub fn Parcel.repacked(self, slots: [Wedge?]) -> Parcel {
+  claim result.dealt == @dealt and identical(result.cat, @cat)
+  claim if slots.size <= @dealt and all_fit(slots, @cat) {
+    every i, slot in result.slots { slot == (slots.get(i) else none) }
+  } else {
+    result.left() == @dealt
+  }
+
+  if slots.size > @dealt { return @emptied() }
+  var packed = @emptied()
+  for i, slot in slots {
+    wedge = slot else continue
+    is_on_outline = 0 <= wedge.spot < @cat.spots.size
+    if not is_on_outline or packed.put(i, wedge) is not none { return @emptied() }
+  }
+
+  packed
 }
 
 pub fn Parcel.placed(self) -> List<Wedge> {

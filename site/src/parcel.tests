@@ -43,6 +43,27 @@ test "two wedges under her and one on each shoulder hold her, and each is needed
   expect not parcel.passes()
 }
 
+test "a box is repacked with each wedge in its own slot, and the rest in the tray" {
+  var parcel = Parcel(Cat(:sitting), 4)
+  (under, beside) = (near(parcel, 40, 210, tilt: -30), near(parcel, -125, 0, tilt: 7))
+  expect parcel.put(3, under) is none
+  expect parcel.repacked([beside, none, under]).slots == [beside, none, under, none]
+  expect parcel.repacked([]).left() == 4
+}
+
+test "one wedge that doesn't fit, or one too many, leaves a repacked box empty" {
+  parcel = Parcel(Cat(:sitting), 2)
+  good = near(parcel, 40, 210)
+  (on_ear, behind_tail) = (near(parcel, -95, -215), near(parcel, 106, 115))
+  off_outline = [-1, parcel.cat.spots.size, Int.max_value()].map(spot => Wedge { spot })
+  for bad in off_outline + [on_ear, behind_tail, good, near(parcel, 30, 210)] {
+    expect parcel.repacked([good, bad]).left() == 2 and parcel.repacked([bad, good]).left() == 2
+  }
+
+  expect parcel.repacked([good, near(parcel, -125, 0)]).left() == 0
+  expect parcel.repacked([good, near(parcel, -125, 0), near(parcel, 65, 0)]).left() == 2
+}
+
 type Slot = Int where 0 <= it < 6
 type Move = put(slot: Slot, spot: u16, tilt: Tilt) | take_back(slot: Slot)
 
