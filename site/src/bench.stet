@@ -1,13 +1,15 @@
 // The parcel that's being packed, and what the player's hands are doing to it.
 import ./cat { Cat }
 import ./drag { Drag }
-import ./orders { Order }
+import ./orders { Number, Order }
 import ./parcel { Parcel }
 import ./shipment { Shipment }
+import ./stockroom
 import ./vector { Vector }
 import ./wedge { Wedge }
 import ./wording
 
+var order_number: Number = 1
 var shipment = Shipment(Parcel(Cat(:sitting), 6))
 var pointer_id = 0
 var complaint: Text? = none
@@ -35,9 +37,18 @@ pub live notice: Text? = if @hand_refusal is some(refusal) {
 
 pub fn start(order: Order) {
   let_go()
-  @shipment = Shipment(Parcel(order.cat, order.terms.dealt))
+  @order_number = order.number
+  @shipment = Shipment(stockroom.fetch(order))
   @hints = []
   @unseen_hints = order.plan
+}
+
+// Every move goes through here. One that changes nothing isn't saved, since that would wipe out a
+// later move in another tab.
+fn make_move(change: fn(edit Shipment)) {
+  before = copy @settled.slots
+  change(edit @shipment)
+  if @settled.slots != before { stockroom.keep(@order_number, @settled) }
 }
 
 // Abandons any drag, and whatever was said about the last one.
@@ -79,7 +90,7 @@ pub fn release(pointer: Int) {
   if pointer != @pointer_id { return }
   held = @in_hand else return
   @complaint = @notice
-  @shipment.end_drag(held)
+  make_move(it => it.end_drag(held))
   @in_hand = none
 }
 
@@ -115,14 +126,19 @@ pub fn turn(degrees: Int) {
   put(slot, wedge.turned(degrees))
 }
 
-fn put(slot: Int, wedge: Wedge) { @complaint = @shipment.put(slot, wedge).map(wording.refusal) }
+fn put(slot: Int, wedge: Wedge) {
+  make_move(it => @complaint = it.put(slot, wedge).map(wording.refusal))
+}
 
-pub fn remove() { @shipment.take_back(@selected else return) }
+pub fn remove() {
+  slot = @selected else return
+  make_move(it => it.take_back(slot))
+}
 
 pub fn show_hint() {
   if @unseen_hints.pop() is some(hint) { @hints.push(hint) }
 }
 
-pub fn clear() { @shipment.clear() }
-pub fn step_back() { @shipment.step_back() }
-pub fn step_forward() { @shipment.step_forward() }
+pub fn clear() { make_move(it => it.clear()) }
+pub fn step_back() { make_move(it => it.step_back()) }
+pub fn step_forward() { make_move(it => it.step_forward()) }
