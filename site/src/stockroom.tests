@@ -1,6 +1,8 @@
+import random
 import test_tabs { BrowserTab, becomes_true, css, open_tab, wait }
 import ./foam { Stance }
-import ./player { click_at, drawn, pack_sitting_cat, tally }
+import ./player { click_at, drawn, open_at_order, pack_sitting_cat, tally }
+import ./vector { Vector }
 
 with test_tabs
 
@@ -105,4 +107,167 @@ test "a wedge that's still in hand is kept where it was before the drag" {
   expect tally(tab) == "3 + 3"
   tab.reload()
   expect tally(tab) == "4 + 2" and wedges(tab) == left and has_grip_of_15(tab)
+}
+
+test "an antique opens with her wedges, but no selection, hints or history" {
+  tab = open_at_order(7)
+  for slot in 0..3 { _ = player.follow_hint(tab, slot) }
+
+  tab.click("Undo")
+  tab.press_in(css("#wedge-0"), "backspace")
+  tab.press_in(css("#wedge-1"), "backspace")
+  tab.click("Undo")
+  expect tab.count(css(".wedge.selected")) == 1 and tab.count(css(".hint")) == 3
+  expect tab.is_enabled("Undo") and tab.is_enabled("Redo")
+  left = wedges(tab)
+
+  // Duchess has the same pose.
+  tab.click("Earlier orders")
+  choose(tab, 1)
+  expect tally(tab) == "0 + 6"
+  tab.click("Later orders")
+  choose(tab, 7)
+  expect tally(tab) == "1 + 4" and wedges(tab) == left
+  expect tab.count(css(".wedge.selected, .hint")) == 0
+  expect tab.is_disabled("Undo") and tab.is_disabled("Redo")
+}
+
+test "a move that's made as the box slides away is kept with that box" {
+  tab = open_at_order(2)
+  tab.click("Order 1, Duchess, 2 stars")
+  tab.press("n")
+  wait(500ms)
+  expect tab.is_visible("Order 1, to Portland") and tally(tab) == "0 + 6"
+  choose(tab, 2)
+  expect tally(tab) == "1 + 5"
+}
+
+test "two tabs that pack different orders keep both boxes" {
+  first = open_at_order(2)
+  second = open_tab("/")
+  first.click("Add a wedge")
+  wait(500ms)
+  expect second.is_visible("Order 2, to Santa Fe") and tally(second) == "0 + 6"
+  choose(second, 1)
+  expect tally(second) == "0 + 6"
+  for _ in 0..2 { second.click("Add a wedge") }
+
+  third = open_tab("/")
+  expect third.is_visible("Order 2, to Santa Fe") and tally(third) == "1 + 5"
+  choose(third, 1)
+  expect tally(third) == "2 + 4"
+}
+
+test "on one order, the last move is kept, and nothing else that a tab does counts as one" {
+  set_time_limit(120s)
+  (first, second) = (open_at_order(2), open_tab("/"))
+  for tab in [first, second] { choose(tab, 1) }
+
+  pack_sitting_cat(first)
+  second.click("Add a wedge")
+  click_at(first, -100, 250)
+  player.drag(first, (-100, 250), (-95, -215))
+  first.press("h")
+  choose(first, 1)
+  expect tally(first) == "4 + 2" and first.is_enabled("Undo")
+  ship(first)
+  first.press_in("Repack her", "enter")
+  choose(first, 2)
+  choose(first, 1)
+  expect tally(first) == "1 + 5" and earned(first) == "Earned $12"
+  expect first.stored_keys(:local) == ["box/1", "ledger"]
+}
+
+// This is written out by hand, so that it also pins the form that players have saved.
+fn box_of(places: [(Int, Int)]) -> Text {
+  slots = places.map(((spot, tilt)) => json.fill(`{"spot":?,"tilt":?}`, spot, tilt))
+  `{"slots":[` + slots.join(",") + `]}`
+}
+
+test "a spoiled box opens empty, costs nothing, and can be packed as usual" {
+  set_time_limit(120s)
+  cat = Order(1).cat
+  var roomy = Parcel(cat, 7)
+  for slot in 0..7 {
+    wedge = roomy.next_opening(slot, Wedge { spot: 0 }, 1) else panic("it's full")
+    expect roomy.put(slot, wedge) is none
+  }
+
+  seven = roomy.placed().map(wedge => (wedge.spot, 0))
+  under = cat.nearest_spot(Vector { x: 40.0, y: 215.0 })
+  ear = cat.nearest_spot(Vector { x: -95.0, y: -215.0 })
+  bad_wedges = [(ear, 0), seven[0], (under, 31), (Int(cat.spots.size), 0), (-1, 0)]
+  spoiled: List<Text> = ["smashed", box_of(seven)]
+
+  tab = open_tab("/")
+  pack_sitting_cat(tab)
+  ship(tab)
+  for text in spoiled + bad_wedges.map(bad => box_of([seven[0], bad])) {
+    reopen_duchess_from(tab, text)
+    expect tally(tab) == "0 + 6" and tab.stored(:local, "box/1") == text
+    expect earned(tab) == "Earned $12" and tab.is_enabled("Order 1, Duchess, 3 stars")
+    tab.click("Add a wedge")
+    tab.reload()
+    choose(tab, 1)
+    expect tally(tab) == "1 + 5"
+  }
+
+  // Without their faults, those boxes do open.
+  reopen_duchess_from(tab, box_of(seven[..6]))
+  expect tally(tab) == "6 + 0"
+  reopen_duchess_from(tab, box_of([seven[0], (under, 30)]))
+  expect tally(tab) == "2 + 4"
+}
+
+fn reopen_duchess_from(tab: BrowserTab, text: Str) {
+  tab.store(:local, "box/1", text)
+  tab.reload()
+  choose(tab, 1)
+  expect tab.is_visible("Order 1, to Portland")
+}
+
+test "with the storage full, she's packed, shipped and repacked as usual" {
+  (tab, roomy) = (open_tab("/"), open_tab("/", browser: "roomy"))
+  tab.set_storage_full(true)
+  for each_tab in [tab, roomy] { pack_sitting_cat(each_tab) }
+
+  expect tab.screen() == roomy.screen()
+  ship(tab)
+  expect tab.is_visible("You made $12. She won't feel a thing.")
+  expect tab.count(css(".label .earned")) == 3
+  tab.press_in("Repack her", "enter")
+  expect tally(tab) == "4 + 2"
+}
+
+test "whatever two tabs do, an order opens as the last move in either one left it" {
+  set_time_limit(120s)
+  tabs = [open_at_order(3), open_tab("/")]
+  keys = ["n", "right", "shift+left", "down", "backspace", "ctrl+z", "ctrl+shift+z"]
+  for tab in tabs { tab.set_frame_rate(4) }
+
+  var latest = Map<Int, List<Stance>>(), on_bench = [3, 3]
+  for number in 1..=3 {
+    choose(tabs[0], number)
+    latest[number] = wedges(tabs[0])
+  }
+
+  var rng = random.new(1), moves = 0
+  for _ in 0..12 {
+    who = rng.below(2)
+    tab = tabs[who]
+    number = rng.between(1, 3)
+    if number == on_bench[who] { tab.reload() } else { choose(tab, number) }
+    on_bench[who] = if number == on_bench[who] { 3 } else { number }
+    expect wedges(tab) == latest[on_bench[who]]
+
+    // The other keys need a selected wedge, so add one.
+    if tab.is_disabled("Add a wedge") { tab.click("Put every wedge back") }
+    tab.press("n")
+    for _ in 0..4 { tab.press(keys[rng.below(keys.size)]) }
+
+    if wedges(tab) != latest[on_bench[who]] { moves += 1 }
+    latest[on_bench[who]] = wedges(tab)
+  }
+
+  expect moves > 6 and earned(tabs[0]) == "Earned $16"
 }
