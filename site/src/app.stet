@@ -8,6 +8,8 @@ import ./slip { Slip }
 import ./sound { SoundButton }
 import ./tools { Toolbar }
 
+with sound.Speaker = sound.WebAudio {}
+
 // Whatever the page does, a shipment is recorded only once its box has been sealed.
 claim before shop.record_shipment() { bench.seal returned true }
 

@@ -5,11 +5,22 @@ import storage
 import ./bench
 
 // The notes are in hertz, and each rings for so many seconds.
-table Sound | notes: List<F64>              | seconds: F64 {
-  thud      | [170.0]                       | 0.12
-  clink     | [2350.0, 3130.0]              | 0.25
-  held      | [660.0, 990.0]                | 0.5
-  shipped   | [523.0, 659.0, 784.0, 1047.0] | 0.9
+pub table Sound | notes: List<F64>              | seconds: F64 {
+  thud          | [170.0]                       | 0.12
+  clink         | [2350.0, 3130.0]              | 0.25
+  held          | [660.0, 990.0]                | 0.5
+  shipped       | [523.0, 659.0, 784.0, 1047.0] | 0.9
+}
+
+// This is a port so that a test can listen.
+pub port Speaker {
+  ring(sound: Sound)
+}
+
+pub data WebAudio {}
+
+pub WebAudio is Speaker {
+  fn ring(self, sound: Sound) { ring_notes(sound) }
 }
 
 live is_on = storage.slot("sound", true)
@@ -46,7 +57,10 @@ task fanfare {
 }
 
 fn play(sound: Sound) {
-  if not @is_on.value { return }
+  if @is_on.value { Speaker.ring(sound) }
+}
+
+fn ring_notes(sound: Sound) {
   if @audio is none and window.supports("AudioContext") { @audio = AudioContext() }
   context = @audio else return
   for i, frequency in sound.notes {
