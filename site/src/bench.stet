@@ -24,6 +24,7 @@ live settled = @shipment.settled
 pub live is_sealed = @shipment.is_sealed
 pub live can_undo = @shipment.history.can_undo()
 pub live can_redo = @shipment.history.can_redo()
+pub live is_touched = @in_hand is not none or @can_undo or @can_redo
 pub live packing = @shipment.shown(@in_hand)
 pub live hand_stance = @in_hand.map(held => held.stance(@settled))
 pub live hand_refusal = if @in_hand is some(held) { held.refusal(@settled) } else { none }

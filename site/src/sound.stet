@@ -32,10 +32,11 @@ live placed = bench.packing.placed().size
 live is_held = bench.packing.passes()
 live touches_gold = bench.hand_refusal is some(:fragile(_))
 
+// A box that opens with wedges in it makes no sound, since that may come before any click.
 task thud {
   restart on @placed
 
-  if @placed > 0 { play(:thud) }
+  if @placed > 0 and bench.is_touched { play(:thud) }
 }
 
 task clink {
@@ -47,7 +48,7 @@ task clink {
 task chime {
   run while @is_held
 
-  play(:held)
+  if bench.is_touched { play(:held) }
 }
 
 task fanfare {

@@ -1,5 +1,5 @@
-import test_tabs { open_tab }
-import ./player { pack_sitting_cat }
+import test_tabs { open_tab, wait }
+import ./player { pack_sitting_cat, tally }
 
 type Ear { heard: List<Sound> = [] }
 
@@ -18,4 +18,22 @@ test "each wedge thuds, a hold chimes and shipping has a fanfare, unless the sou
   tab.press_in("Repack her", "enter")
   tab.click("Add a wedge")
   expect Speaker.heard.size == 6
+}
+
+test "a packed box opens in silence, and the next move is heard" {
+  tab = open_tab("/")
+  pack_sitting_cat(tab)
+  Speaker.heard = []
+  tab.reload()
+  expect tally(tab) == "4 + 2" and Speaker.heard == []
+  tab.click("Ship her")
+  for niche in ["Order 2, Biscuit, 0 stars", "Order 1, Duchess, 3 stars"] {
+    tab.click(niche)
+    wait(500ms)
+  }
+
+  expect tally(tab) == "4 + 2" and Speaker.heard == [:shipped]
+  tab.click("Put every wedge back")
+  tab.click("Undo")
+  expect Speaker.heard == [:shipped, :thud, :held]
 }
