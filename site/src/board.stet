@@ -35,12 +35,12 @@ pub view Board() {
       <g class="parcel" key={shop.order.number}>
         <Carton is_closed={bench.is_sealed}/>
         <CatInBox/>
+        if shop.order.number == 1 and bench.packing.placed().is_empty() {
+          <text class="coaching" y="262">"Drag wedges against her until she can't move."</text>
+        }
+        <Wedges/>
+        if shaker.glide?.pivot() is some(pivot) { <Cross pivot={pivot}/> }
       </g>
-      if shop.order.number == 1 and bench.packing.placed().is_empty() {
-        <text class="coaching" y="262">"Drag wedges against her until she can't move."</text>
-      }
-      <Wedges/>
-      if shaker.glide?.pivot() is some(pivot) { <Cross pivot={pivot}/> }
       if bench.is_sealed { <Lid/> }
     </svg>
     if bench.is_sealed { <Label/> }

@@ -142,6 +142,20 @@ test "a move that's made as the box slides away is kept with that box" {
   expect tally(tab) == "1 + 5"
 }
 
+// Otherwise she'd pass through them on her way in.
+test "the wedges slide in with their box, and one that had the focus isn't selected in the next" {
+  tab = open_at_order(2)
+  tab.press("n")
+  choose(tab, 1)
+  tab.press("n")
+  tab.click("Order 2, Biscuit, 0 stars")
+  tab.focus(css("#wedge-0"))
+  wait(500ms)
+  expect tab.count(css(".parcel .wedge")) == 6 and tab.count(css(".wedge.selected")) == 0
+  tab.press("n")
+  expect tab.is_visible("Order 2, to Santa Fe") and tally(tab) == "2 + 4"
+}
+
 test "two tabs that pack different orders keep both boxes" {
   first = open_at_order(2)
   second = open_tab("/")
