@@ -6,12 +6,17 @@ import ./shelf { Shelf }
 import ./shop
 import ./slip { Slip }
 import ./sound { SoundButton }
+import ./stockroom
 import ./tools { Toolbar }
 
 with sound.Speaker = sound.WebAudio {}
 
 // Whatever the page does, a shipment is recorded only once its box has been sealed.
 claim before shop.record_shipment() { bench.seal returned true }
+
+// Only a move saves a box, and only opening an order reads one.
+claim never uses stockroom.keep except [bench.make_move]
+claim never uses stockroom.fetch except [bench.start]
 
 view Page() {
   <main class="light" on.keydown={tools.press_key(event)}>

@@ -37,11 +37,13 @@ pub spec fn fits(parcel: Parcel, slot: Int, wedge: Wedge) -> Bool {
 
 // Each wedge fits where it is, on this cat and among the others.
 pub spec fn all_fit(slots: [Wedge?], cat: Cat) -> Bool {
-  every i, slot in slots {
-    if slot is some(wedge) {
-      suits(wedge, cat) and every j, held in slots {
-        if i != j and held is some(other) { are_apart(wedge, other, cat) }
-      }
+  all_suit = every slot in slots {
+    if slot is some(wedge) { suits(wedge, cat) }
+  }
+
+  all_suit and every i, first in slots {
+    every j, second in slots {
+      if i != j and first is some(one) and second is some(other) { are_apart(one, other, cat) }
     }
   }
 }
@@ -71,6 +73,11 @@ pub fn Parcel.repacked(self, slots: [Wedge?]) -> Parcel {
   if slots.size > @dealt { return @emptied() }
   var packed = @emptied()
   for i, slot in slots {
+    invariant packed.dealt == @dealt and identical(packed.cat, @cat)
+    invariant every j, held in packed.slots {
+      held == if j < i { slots[j] } else { none }
+    }
+
     wedge = slot else continue
     is_on_outline = 0 <= wedge.spot < @cat.spots.size
     if not is_on_outline or packed.put(i, wedge) is not none { return @emptied() }

@@ -22,6 +22,8 @@ tested claim bench.packing.cat.pose == @order.cat.pose
 task resume { take_order(@books.first_unshipped()) }
 
 fn take_order(number: Number) {
+  claim Storage.set never called
+
   @order = Order(number)
   bench.start(@order)
 }
