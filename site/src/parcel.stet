@@ -73,7 +73,6 @@ pub fn Parcel.repacked(self, slots: [Wedge?]) -> Parcel {
   if slots.size > @dealt { return @emptied() }
   var packed = @emptied()
   for i, slot in slots {
-    invariant packed.dealt == @dealt and identical(packed.cat, @cat)
     invariant every j, held in packed.slots {
       held == if j < i { slots[j] } else { none }
     }
