@@ -1,5 +1,6 @@
 import random
 import test_tabs { BrowserTab, becomes_true, css, open_tab, wait }
+import ./cat { Cat }
 import ./foam { Stance }
 import ./player { click_at, drawn, open_at_order, pack_sitting_cat, tally }
 import ./vector { Vector }
@@ -192,7 +193,38 @@ test "on one order, the last move is kept, and nothing else that a tab does coun
   expect first.stored_keys(:local) == ["box/1", "ledger"]
 }
 
-// This is written out by hand, so that it also pins the form that players have saved.
+const saved_sample = `{"slots":[{"spot":443,"tilt":0},null,null,{"spot":153,"tilt":5},null,null]}`
+
+// Spots are saved by number, so renumbering her outline would move the wedges in players' boxes.
+test "a box that was saved by this version opens with its wedges in the same places" {
+  tab = open_tab("/")
+  tab.store(:local, "box/1", saved_sample)
+  tab.reload()
+  expect tally(tab) == "2 + 4" and player.is_wedge_at(tab, 0, -100, 210)
+  expect drawn(tab, "#wedge-3") == Stance { tip: Vector { x: 65.0, y: 1.0 }, angle: 152.0 }
+}
+
+test "a saved box that's cut short or garbled anywhere opens empty" {
+  order = Order(1)
+  for at in 0..saved_sample.size {
+    expect from_text(order, saved_sample[..at]).left() == 6
+    expect from_text(order, saved_sample[..at] + `"` + saved_sample[at..]).left() == 6
+  }
+}
+
+test "an antique's box is refused for a wedge on a crack, where the uncracked cat would take it" {
+  order = Order(7)
+  mint = Order { ..order, cat: Cat(order.cat.pose, angle: order.cat.angle) }
+  var fitted = 0
+  for i, spot in order.cat.spots {
+    if spot.part != :crack { continue }
+    expect from_text(order, box_of([(i, 0)])).left() == 5
+    fitted += from_text(mint, box_of([(i, 0)])).placed().size
+  }
+
+  expect fitted > 0
+}
+
 fn box_of(places: [(Int, Int)]) -> Text {
   slots = places.map(((spot, tilt)) => json.fill(`{"spot":?,"tilt":?}`, spot, tilt))
   `{"slots":[` + slots.join(",") + `]}`
