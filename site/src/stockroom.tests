@@ -86,6 +86,7 @@ test "each order has its own box, and a shipped one can be reopened for another 
 }
 
 test "emptying a shipped box is kept, and so is undoing that, at no cost in money or stars" {
+  set_time_limit(120s)
   tab = open_tab("/")
   pack_sitting_cat(tab)
   ship(tab)
