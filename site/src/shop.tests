@@ -17,12 +17,14 @@ test "a loose cat isn't shipped, however many wedges she has" {
 
 test "the bill charges for each wedge, and adds the tip once the grip is firm" {
   tab = open_tab("/")
-  expect charges(tab) == "$20 $0 $0 $20"
+  expect charges(tab) == "$20 $0 $0 —"
   click_at(tab, -100, 215)
-  expect charges(tab) == "$20 −$3 $0 $17" and tab.is_visible("1 wedge at $3")
+  expect charges(tab) == "$20 −$3 $0 —" and tab.is_visible("1 wedge at $3")
   expect tab.texts(css(".grip h3")) == ["Grip 0 15 earns a $4 tip"]
   pack_sitting_cat(tab)
   expect charges(tab) == "$20 −$12 $4 $12"
+  player.carry(tab, (-100, 250), (-290, -250))
+  expect charges(tab) == "$20 −$9 $0 —"
 }
 
 test "the slip shows which stars she'd earn, and a narrow hold gets no tip" {

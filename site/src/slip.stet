@@ -118,6 +118,7 @@ view Goal(is_met: Bool, children: view()) {
 
 view Charges() {
   live bill = shop.bill
+  live kept: Int? = if bench.packing.passes() { @bill.profit() } else { none }
 
   <dl>
     <Charge amount={ledger.fee}>"Packing fee"</Charge>
@@ -125,10 +126,10 @@ view Charges() {
       "{@bill.wedges.with_noun("wedge", "wedges")} at ${ledger.wedge_price}"
     </Charge>
     <Charge amount={@bill.earned_tip()}>"Tip"</Charge>
-    <Charge amount={@bill.profit()}>"You keep"</Charge>
+    <Charge amount={@kept}>"You keep"</Charge>
   </dl>
 }
 
-view Charge(amount: Int, children: view()) {
-  <div class="charge"><dt>children()</dt><dd>{wording.dollars(amount)}</dd></div>
+view Charge(amount: Int?, children: view()) {
+  <div class="charge"><dt>children()</dt><dd>{amount.map(wording.dollars) else "—"}</dd></div>
 }
