@@ -1,8 +1,11 @@
 // Measures how firmly a cat is held. Wedges can block every escape, and yet block one so narrowly
 // that a knock would put a great strain on them.
 import ./hold
-import ./triple { Push }
+import ./triple { Motion, Push }
 import ./wedge
+
+// A motion, and how well the wedges resist it.
+pub data Strain { motion: Motion, resistance: F64 }
 
 // The least that the wedges resist any one motion, where 100 is a wedge that's met head on. This is
 // Ferrari and Canny's measure of a robot's grasp. It's 0 just when the cat is loose.
@@ -11,24 +14,36 @@ pub fn grip(pushes: [Push]) -> Int {
 
   if not hold.is_held(pushes) { return 0 }
   full_push = F64(hold.reach) * wedge.direction_length
-  (100.0 * least_resistance(pushes) / full_push).to_int_clamped(1)
+  (100.0 * weakest(pushes).resistance / full_push).to_int_clamped(1)
 }
 
-// The weakest motion is always one that three of the wedges resist equally.
-fn least_resistance(pushes: [Push]) -> F64 {
-  var least = F64.infinity()
+// The motion that the wedges resist least, if they hold her. It's always one that three of them
+// resist equally.
+pub fn weakest(pushes: [Push]) -> Strain {
+  var least = Strain { motion: Motion {}, resistance: F64.infinity() }
   for i, first in pushes {
     for j, second in pushes[..i] {
       for third in pushes[..j] {
         line = second.minus(first).cross(third.minus(first))
         if line.length() == 0.0 { continue }
         for motion in [line, line.scaled(-1)] {
-          resistance = pushes.map(push => -push.dot(motion)).max() else 0
-          least = min(least, F64(resistance) / motion.length())
+          strain = Strain { motion, resistance: resistance(pushes, motion) }
+          if strain.is_weaker_than(least) { least = strain }
         }
       }
     }
   }
 
   least
+}
+
+// A motion is resisted by whichever wedge it runs into fastest.
+fn resistance(pushes: [Push], motion: Motion) -> F64 {
+  F64(pushes.map(push => -push.dot(motion)).max() else 0) / motion.length()
+}
+
+// A tie is settled by the motions themselves, so the order of the wedges doesn't matter.
+fn Strain.is_weaker_than(self, other: Strain) -> Bool {
+  if @resistance != other.resistance { return @resistance < other.resistance }
+  (@motion.x, @motion.y, @motion.turn) < (other.motion.x, other.motion.y, other.motion.turn)
 }
