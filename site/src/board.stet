@@ -1,7 +1,7 @@
 // The picture that the game is played on.
 import ./bench
 import ./carton { Carton, Lid }
-import ./escape_marks { Arrows, Cross }
+import ./escape_marks { Arrows, WeakCross, Cross }
 import ./figurine { Cracks, Figurine, Glazes, Mood }
 import ./label { Label }
 import ./pieces { Tray, Wedges }
@@ -40,6 +40,7 @@ pub view Board() {
         }
         <Wedges/>
         if shaker.glide?.pivot() is some(pivot) { <Cross pivot={pivot}/> }
+        if shop.weak_glide?.pivot() is some(pivot) { <WeakCross pivot={pivot}/> }
       </g>
       if bench.is_sealed { <Lid/> }
     </svg>
@@ -58,7 +59,8 @@ view CatInBox() {
   <g id="cat" transform={svg_text.transform(@shift, @twist)}>
     <Figurine pose={@cat.pose} angle={@cat.angle} mood={mood()}/>
     <Cracks cat={@cat}/>
-    if shaker.glide is some(glide) { <Arrows parcel={bench.packing} glide={glide}/> }
+    if shaker.glide is some(glide) { <Arrows parcel={bench.packing} glide={glide} way={:escape}/> }
+    if shop.weak_glide is some(glide) { <Arrows parcel={bench.packing} glide={glide} way={:weak}/> }
   </g>
 }
 

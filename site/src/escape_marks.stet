@@ -1,4 +1,5 @@
-// Draws arrows where the cat is heading, and a cross on the point that she twists about.
+// Draws arrows where the cat is heading, and a cross on the point that she twists about. Her weak
+// way has marks of other shapes, so that it's never taken for an escape.
 import ./foam
 import ./parcel { Parcel }
 import ./svg_text
@@ -7,24 +8,47 @@ import ./wiggle { Glide }
 
 const spots_between_arrows = 17
 
-pub view Arrows(parcel: Parcel, glide: Glide) {
-  live cat = parcel.cat
+// An arrow starts `gap` from her outline, where that goes outward by at least `least_lead`. Nothing
+// acts out her weak way, so it has arrows along her outline too, or a round cat's twist would have
+// none.
+pub table Way | gap: F64 | least_lead: F64 {
+  escape      | 8.0      | 0.3
+  weak        | 14.0     | -0.05
+}
 
+data Arrow { start: Vector, angle: F64, length: F64 }
+
+fn arrows(parcel: Parcel, glide: Glide, way: Way) -> List<Arrow> {
+  var found = List<Arrow>()
+  for i in 0..parcel.cat.spots.size by spots_between_arrows {
+    spot = parcel.cat.spots[i]
+    velocity = glide.velocity_at(spot.at)
+    outward = -vector.heading(F64(spot.inward))
+    start = spot.at + outward * way.gap
+    length = 10.0 + 20.0 * velocity.length()
+
+    // An arrow goes only on a leading edge, and only where it won't lie over anything.
+    if velocity.dot(outward) < way.least_lead or is_taken(parcel, start + velocity * length) {
+      continue
+    }
+
+    // Her weak way's arrows are solid, and would hide each other in a nook.
+    if way == :weak and found.any(other => other.start.distance_to(start) < 24.0) { continue }
+    found.push(Arrow { start, angle: velocity.degrees(), length })
+  }
+
+  found
+}
+
+pub view Arrows(parcel: Parcel, glide: Glide, way: Way) {
   <g aria-hidden="true">
-    for i in 0..@cat.spots.size by spots_between_arrows {
-      spot = @cat.spots[i]
-      velocity = glide.velocity_at(spot.at)
-      outward = -vector.heading(F64(spot.inward))
-      start = spot.at + outward * 8.0
-      length = 10.0 + 20.0 * velocity.length()
-
-      // An arrow goes only on a leading edge, and only where it won't lie over anything.
-      if velocity.dot(outward) < 0.3 or is_taken(parcel, start + velocity * length) { continue }
-      <path
-        class="arrow"
-        transform={svg_text.transform(start, velocity.degrees())}
-        d="M0 0H{length.to_fixed(1)}m-6-5 6 5-6 5"
-      />
+    for i, arrow in arrows(parcel, glide, way) key i {
+      transform = svg_text.transform(arrow.start, arrow.angle)
+      (length, neck) = (arrow.length.to_fixed(1), (arrow.length - 11.0).to_fixed(1))
+      match way {
+        :escape => <path class="arrow" transform={transform} d="M0 0H{length}m-6-5 6 5-6 5"/>
+        :weak => <path class="weak-arrow" transform={transform} d="M0-4H{neck}v-5l11 9-11 9v-5H0Z"/>
+      }
     }
   </g>
 }
@@ -33,6 +57,13 @@ pub view Cross(pivot: Vector) {
   <g class="pivot" transform={svg_text.transform(pivot, 0.0)} aria-hidden="true">
     <circle r="12"/>
     <path d="M-6 0H6M0-6V6"/>
+  </g>
+}
+
+pub view WeakCross(pivot: Vector) {
+  <g class="weak-pivot" transform={svg_text.transform(pivot, 0.0)} aria-hidden="true">
+    <polygon points="0,-18 18,0 0,18 -18,0"/>
+    <path d="M-4-4 4 4M4-4-4 4"/>
   </g>
 }
 

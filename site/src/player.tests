@@ -40,6 +40,22 @@ pub fn pack_sitting_cat(tab: BrowserTab) {
   for (x, y) in [(-100.0, 215.0), (40.0, 215.0), (-125.0, 0.0), (65.0, 0.0)] { click_at(tab, x, y) }
 }
 
+// The same, but with the two that are under her too close together for a firm grip.
+pub fn pack_sitting_cat_weakly(tab: BrowserTab) {
+  for (x, y) in [(-51.0, 215.0), (40.0, 215.0), (-125.0, 0.0), (65.0, 0.0)] { click_at(tab, x, y) }
+}
+
+// Two wedges under the first cat, one at her left side and one on her head, which only just stop
+// her from sliding right.
+pub fn pack_sitting_cat_by_her_head(tab: BrowserTab) {
+  for (x, y) in [(-93.0, 215.0), (57.0, 215.0), (-166.0, 112.0), (-22.0, -180.0)] { click_at(tab, x, y) }
+}
+
+// The grip that's on the slip.
+pub fn shown_grip(tab: BrowserTab) -> Int {
+  tab.texts(css(".grip h3"))[0].words().list()[1].to_int() else panic("it has another form")
+}
+
 // Opens the page for someone who has shipped the earlier orders, each with four wedges and no tip.
 pub fn open_at_order(number: Int) -> BrowserTab {
   bills = List.filled_by(number - 1, i => "[{i + 1}," + `{"wedges":4,"is_firm":false}]`)

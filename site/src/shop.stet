@@ -4,6 +4,7 @@ import ./bench
 import ./grip
 import ./ledger { Bill, Ledger }
 import ./orders { Number, Order }
+import ./weak_way { weak_way }
 
 live saved = storage.slot("ledger", Ledger())
 
@@ -12,6 +13,12 @@ pub var order = Order(1)
 pub live books = @saved.value
 pub live firmness = grip.grip(bench.packing.pushes())
 pub live bill = Bill(bench.packing, @order.terms.firm_grip)
+
+pub live weak_glide = if bench.is_sealed {
+  none
+} else {
+  weak_way(bench.packing, @order.terms.firm_grip)
+}
 
 // Whatever the player does, Undo included, the box holds this order's cat and its deal of wedges.
 tested claim bench.packing.dealt == @order.terms.dealt

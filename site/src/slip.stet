@@ -42,7 +42,7 @@ view Verdict() {
       <p>{wording.escape(escape.glide)}</p>
     } else {
       <strong>"She's held."</strong>
-      <p>"Every slide and twist is blocked."</p>
+      <p>{shop.weak_glide.map(wording.weak_way) else "Every slide and twist is blocked."}</p>
     }
   </div>
 }

@@ -21,14 +21,17 @@ const compass: List<Text> = [
   "right", "down and right", "down", "down and left", "left", "up and left", "up", "up and right",
 ]
 
-pub fn escape(glide: Glide) -> Text {
+pub fn escape(glide: Glide) -> Text { "She can {motion(glide, "red cross")}." }
+pub fn weak_way(glide: Glide) -> Text { "Her weak way is to {motion(glide, "purple cross")}." }
+
+fn motion(glide: Glide, cross: Str) -> Text {
   if glide.pivot() is not none {
     way = if glide.spin > 0.0 { "clockwise" } else { "counterclockwise" }
-    return "She can twist {way} around the red cross."
+    return "twist {way} around the {cross}"
   }
 
   verb = if glide.spin == 0.0 { "slide" } else { "swing" }
-  "She can {verb} {direction(glide.velocity.degrees())}."
+  "{verb} {direction(glide.velocity.degrees())}"
 }
 
 pub fn whereabouts(cat: Cat, slot: Wedge?) -> Text {

@@ -1,0 +1,10 @@
+// The way that a held cat comes closest to escaping.
+import ./grip { grip, weakest }
+import ./parcel { Parcel }
+import ./wiggle { Glide }
+
+// There's one to show only while she's held with less than a firm grip.
+pub fn weak_way(parcel: Parcel, firm_grip: Int) -> Glide? {
+  pushes = parcel.pushes()
+  if 0 < grip(pushes) < firm_grip { Glide(parcel, weakest(pushes).motion) } else { none }
+}

@@ -1,0 +1,61 @@
+import test_tabs { BrowserTab, css, open_tab, wait }
+import ./foam { Stance }
+import ./player { carry, drawn, pack_sitting_cat_weakly, shown_grip }
+import ./vector { Vector }
+
+with test_tabs
+
+const twist = "Her weak way is to twist counterclockwise around the purple cross."
+
+// The words and the marks always come and go together.
+pub fn shows_weak_way(tab: BrowserTab) -> Bool {
+  is_named = tab.has_text(css(".verdict"), "weak way")
+  expect (tab.count(css(".weak-arrow")) > 0) == is_named
+  expect (tab.count(css(".weak-pivot")) > 0) == tab.has_text(css(".verdict"), "purple cross")
+  is_named
+}
+
+test "a weak hold shows the twist that's resisted least, and she keeps still" {
+  set_time_limit(120s)
+  tab = open_tab("/")
+  pack_sitting_cat_weakly(tab)
+  expect tab.texts(css(".verdict > *")) == ["She's held.", twist] and shown_grip(tab) == 5
+  pivot = drawn(tab, ".weak-pivot").tip
+  expect pivot.distance_to(Vector { x: -43.0, y: 62.0 }) < 1.0
+  expect shows_weak_way(tab) and tab.count(css(".arrow, .pivot")) == 0
+  for i in 1..=tab.count(css(".weak-arrow")) {
+    arrow = drawn(tab, ".weak-arrow:nth-child({i})")
+    expect vector.wrapped(arrow.angle - (arrow.tip - pivot).degrees()).is_near(-90.0, 8.0)
+  }
+
+  tab.set_frame_rate(10)
+  always(() => drawn(tab, "#cat") == Stance { tip: Vector {}, angle: 0.0 }, () => wait(3s))
+}
+
+test "the weak way follows a drag and Undo, and is hidden while the box is sealed" {
+  set_time_limit(120s)
+  tab = open_tab("/")
+  pack_sitting_cat_weakly(tab)
+  carry(tab, (-51, 250), (-99, 250))
+  expect drawn(tab, "#wedge-0").tip == Vector { x: -99.0, y: 210.0 }
+  expect shown_grip(tab) == 15 and not shows_weak_way(tab)
+  expect tab.is_visible("Every slide and twist is blocked.")
+  tab.pointer_up()
+  tab.click("Undo")
+  expect shows_weak_way(tab)
+  tab.click("Ship her")
+  wait(1.3s)
+  expect tab.has_text(css(".advice"), "You made $8.") and tab.count(css(".label .earned")) == 2
+  expect not shows_weak_way(tab) and tab.is_disabled("Show a good place for a wedge")
+  tab.press_in("Repack her", "enter")
+  expect shows_weak_way(tab) and tab.is_visible(twist)
+}
+
+test "a weak way that's a slide has no cross, and a loose cat has no weak way" {
+  tab = open_tab("/")
+  player.pack_sitting_cat_by_her_head(tab)
+  expect shown_grip(tab) == 5 and tab.is_visible("Her weak way is to slide right.")
+  expect shows_weak_way(tab) and drawn(tab, ".weak-arrow:first-child").angle.abs() < 22.5
+  tab.click("Undo")
+  expect tab.is_visible("She's loose!") and not shows_weak_way(tab)
+}
