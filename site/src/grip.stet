@@ -4,6 +4,9 @@ import ./hold
 import ./triple { Motion, Push }
 import ./wedge
 
+// The length of a push that's aimed at the middle of the box.
+pub const full_push = F64(hold.reach) * wedge.direction_length
+
 // A motion, and how well the wedges resist it.
 pub data Strain { motion: Motion, resistance: F64 }
 
@@ -13,7 +16,6 @@ pub fn grip(pushes: [Push]) -> Int {
   claim (result > 0) == hold.is_held(pushes)
 
   if not hold.is_held(pushes) { return 0 }
-  full_push = F64(hold.reach) * wedge.direction_length
   (100.0 * weakest(pushes).resistance / full_push).to_int_clamped(1)
 }
 
