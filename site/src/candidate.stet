@@ -2,21 +2,29 @@
 // slow to work out for every place and tilt.
 import vectors { Vec3 }
 import ./cat { Cat }
+import ./foam { Stance }
 import ./grip
-import ./vector { Vector }
 import ./wedge { Wedge, max_tilt }
 
 // The push is in units of grip, so one that's head on has a length of 100.
-pub data Candidate { wedge: Wedge, tip: Vector, push: Vec3<F64> }
+pub data Candidate { wedge: Wedge, stance: Stance, push: Vec3<F64> }
 
 pub fn Candidate.new(wedge: Wedge, cat: Cat) -> Candidate {
-  contact = wedge.contact(cat)
-  push = contact.push()
+  push = wedge.contact(cat).push()
   Candidate {
     wedge,
-    tip: Vector { x: F64(contact.x), y: F64(contact.y) },
+    stance: wedge.stance(cat),
     push: vectors.vec3(F64(push.x), F64(push.y), F64(push.turn)) * (100.0 / grip.full_push),
   }
+}
+
+pub fn Candidate.distance_to(self, other: Candidate) -> F64 {
+  @stance.tip.distance_to(other.stance.tip)
+}
+
+// Most pairs are too far apart to need a closer look.
+pub fn Candidate.overlaps(self, other: Candidate) -> Bool {
+  @distance_to(other) < 2.0 * (foam.length + foam.half_width) and @stance.overlaps(other.stance)
 }
 
 // Every place on her plain china, at every tilt. There isn't room for them all.
