@@ -26,3 +26,14 @@ pub fn scattered(order: Order, first: [Wedge], count: Int, edit rng: Rng) -> Par
 pub fn earns_three_stars(parcel: Parcel, order: Order) -> Bool {
   parcel.placed().size == 4 and grip(parcel.pushes()) >= order.terms.firm_grip
 }
+
+// Sets wedges side by side, as close as they'll go, which leaves them in each other's way.
+pub fn huddled(order: Order, from: Int, count: Int, edit rng: Rng) -> Parcel {
+  var parcel = packed(order, [])
+  for slot in 0..count {
+    start = Wedge { spot: from }.turned(rng.between(-30, 30))
+    expect parcel.put(slot, parcel.next_opening(slot, start, 1) else panic("it's full")) is none
+  }
+
+  parcel
+}
