@@ -1,6 +1,8 @@
 // One order's box, from the first wedge until it's taped shut.
 import extra/undo
 import ./drag { Drag }
+import ./hint { Hint }
+import ./orders { Order }
 import ./parcel { Parcel, fits }
 import ./wedge { Refusal, Wedge }
 
@@ -9,6 +11,7 @@ pub type Shipment {
   pub readonly settled: Parcel,
   pub readonly is_sealed: Bool,
   pub readonly history: undo.History<Parcel>,
+  pub readonly hint: Hint?,
 }
   // The box is only ever sealed on a parcel that passes.
   claim if @is_sealed { @settled.passes() }
@@ -20,7 +23,7 @@ pub type Shipment {
 pub fn Shipment.new(take parcel: Parcel) -> Shipment {
   claim identical(result.settled, parcel) and not result.is_sealed
 
-  Shipment { settled: parcel, is_sealed: false, history: undo.History<Parcel>.new() }
+  Shipment { settled: parcel, is_sealed: false, history: undo.History<Parcel>.new(), hint: none }
 }
 
 // During a drag, the whole page shows what letting go would do.
@@ -37,6 +40,7 @@ pub fn Shipment.seal(edit self) -> Bool {
   claim identical(@settled, old @settled)
 
   @is_sealed = @settled.passes()
+  if @is_sealed { @hint = none }
   @is_sealed
 }
 
@@ -74,19 +78,33 @@ pub fn Shipment.end_drag(edit self, held: Drag) {
 
 pub fn Shipment.clear(edit self) { @settle(@settled.emptied()) }
 
+pub fn Shipment.ask(edit self, order: Order) {
+  if not @is_sealed and @hint is none { @hint = Hint(@settled, order) }
+}
+
+pub fn Shipment.follow_hint(edit self) {
+  move = @hint?.move() else return
+  if move.to is some(wedge) { _ = @put(move.slot, wedge) } else { @take_back(move.slot) }
+}
+
 fn Shipment.settle(edit self, take changed: Parcel) {
   // No move swaps the cat, or changes how many wedges were dealt.
   proved require changed.dealt == @settled.dealt and identical(changed.cat, @settled.cat)
   claim if not @is_sealed { @settled.slots == changed.slots }
 
   if @is_sealed or changed.slots == @settled.slots { return }
+  @hint = none
   @history.record(replace(edit @settled, changed))
 }
 
 pub fn Shipment.step_back(edit self) {
-  if not @is_sealed { @history.undo(edit @settled) }
+  if @is_sealed or not @history.can_undo() { return }
+  @hint = none
+  @history.undo(edit @settled)
 }
 
 pub fn Shipment.step_forward(edit self) {
-  if not @is_sealed { @history.redo(edit @settled) }
+  if @is_sealed or not @history.can_redo() { return }
+  @hint = none
+  @history.redo(edit @settled)
 }
