@@ -13,6 +13,7 @@
   --loose: #b8341f;
   --held: #19714f;
   --weak: #6a35a8;
+  --note: #fff3b0;
   --gilt: #e9b02c;
   --font-heading: "Iowan Old Style", Palatino, Georgia, "Liberation Serif", serif;
   --font-label: ui-monospace, Menlo, Consolas, "Liberation Mono", monospace;

@@ -2,6 +2,7 @@ import widgets/tooltips
 import ./bench
 import ./board { Board }
 import ./help { HelpButton }
+import ./hint_note { HintNote }
 import ./shelf { Shelf }
 import ./shop
 import ./slip { Slip }
@@ -22,6 +23,7 @@ view Page() {
   <main class="light" on.keydown={tools.press_key(event)}>
     <header><h1>"Pack the China Cat"</h1><SoundButton/><HelpButton/></header>
     <div class="bench"><Board/><Toolbar/></div>
+    <HintNote/>
     <Slip/>
     <Shelf/>
     <tooltips.Tooltips/>

@@ -16,12 +16,12 @@ var complaint: Text? = none
 
 pub var in_hand: Drag? = none
 pub var selected: Int? = none
-pub var hints: List<Wedge> = []
-pub var unseen_hints: List<Wedge> = []
 
 live settled = @shipment.settled
 
 pub live is_sealed = @shipment.is_sealed
+pub live hint = @shipment.hint
+pub live hinted_move = @hint?.move()
 pub live can_undo = @shipment.history.can_undo()
 pub live can_redo = @shipment.history.can_redo()
 pub live is_touched = @in_hand is not none or @can_undo or @can_redo
@@ -40,8 +40,6 @@ pub fn start(order: Order) {
   let_go()
   @order_number = order.number
   @shipment = Shipment(stockroom.fetch(order))
-  @hints = []
-  @unseen_hints = order.plan
 }
 
 // Every move goes through here. One that changes nothing isn't saved, since that would wipe out a
@@ -77,7 +75,10 @@ pub fn press(pointer: Int, at: Vector) {
   if @is_sealed { return }
   if @in_hand is not none and pointer != @pointer_id { return }
   @pointer_id = pointer
-  @in_hand = drag.begin(@settled, @selected, at).map(begun => Drag { ..begun, hints: @hints })
+  @in_hand = drag.begin(@settled, @selected, at).map(begun => {
+    Drag { ..begun, hint: @hint?.place_for(@settled, begun.slot) }
+  })
+
   @selected = @in_hand?.slot
   is_out_of_foam = @in_hand is none and drag.is_by_outline(@settled, at)
   @complaint = if is_out_of_foam { wording.out_of_foam } else { none }
@@ -136,8 +137,11 @@ pub fn remove() {
   make_move(it => it.take_back(slot))
 }
 
-pub fn show_hint() {
-  if @unseen_hints.pop() is some(hint) { @hints.push(hint) }
+pub fn show_hint(order: Order) { @shipment.ask(order) }
+
+pub fn follow_hint() {
+  @selected = @hinted_move?.slot
+  make_move(it => it.follow_hint())
 }
 
 pub fn clear() { make_move(it => it.clear()) }

@@ -59,8 +59,12 @@ view CatInBox() {
   <g id="cat" transform={svg_text.transform(@shift, @twist)}>
     <Figurine pose={@cat.pose} angle={@cat.angle} mood={mood()}/>
     <Cracks cat={@cat}/>
-    if shaker.glide is some(glide) { <Arrows parcel={bench.packing} glide={glide} way={:escape}/> }
-    if shop.weak_glide is some(glide) { <Arrows parcel={bench.packing} glide={glide} way={:weak}/> }
+    if shaker.glide is some(glide) {
+      <Arrows parcel={bench.packing} glide={glide} way={:escape}/>
+    }
+    if shop.weak_glide is some(glide) {
+      <Arrows parcel={bench.packing} glide={glide} way={:weak}/>
+    }
   </g>
 }
 

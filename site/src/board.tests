@@ -73,12 +73,12 @@ test "a second finger is ignored, and a touch that's interrupted changes nothing
   expect is_wedge_at(tab, 0, -160, 366) and tally(tab) == "0 + 6"
 }
 
-test "a click that selects a wedge doesn't pull it back onto a hint" {
+test "a click that selects a wedge doesn't pull it onto a hint" {
   tab = open_tab("/")
-  _ = player.follow_hint(tab, 0)
-  for key in ["right", "right", "down"] { tab.press(key) }
-
+  player.pack_sitting_cat_weakly(tab)
+  tab.press("h")
   tuned = drawn(tab, "#wedge-0")
+  expect drawn(tab, ".hint").tip == tuned.tip
   click_at(tab, tuned.behind(36).x, tuned.behind(36).y)
   expect drawn(tab, "#wedge-0") == tuned
 }

@@ -22,8 +22,8 @@ const drift_distance = 160.0
 pub type Grasp = carry(to_tip: Vector) | turn(wedge: Wedge)
 pub type Aim = against(wedge: Wedge) | adrift(stance: Stance)
 
-// A wedge that's carried close to one of the `hints` takes its exact place and tilt.
-pub data Drag { slot: Int, grasp: Grasp, start: Vector, at: Vector, hints: List<Wedge> = [] }
+// A wedge that's carried close to its `hint` takes that exact place and tilt.
+pub data Drag { slot: Int, grasp: Grasp, start: Vector, at: Vector, hint: Wedge? = none }
 
 pub fn resting_stance(parcel: Parcel, slot: Int) -> Stance {
   if parcel.slots[slot] is some(wedge) { return wedge.stance(parcel.cat) }
@@ -78,8 +78,7 @@ pub fn Drag.aim(self, parcel: Parcel) -> Aim {
 
 fn Drag.carried(self, parcel: Parcel, to_tip: Vector) -> Aim {
   tip = @at + to_tip * max(0.0, 1.0 - @at.distance_to(@start) / drift_distance)
-  nearest_hint = @hints.min_by(hint => distance_to_hint(parcel, hint, tip))
-  if nearest_hint is some(hint) and distance_to_hint(parcel, hint, tip) < hint_range {
+  if @hint is some(hint) and distance_to_hint(parcel, hint, tip) < hint_range {
     is_tap = @at.distance_to(@start) < tap_range
     return :against(if is_tap and parcel.slots[@slot] is some(wedge) { wedge } else { hint })
   }

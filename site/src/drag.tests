@@ -4,9 +4,9 @@ import ./orders { Order }
 import ./poses { Pose }
 
 // Presses the middle of the first wedge, and moves the pointer some way.
-fn nudge(parcel: Parcel, hints: [Wedge], way: Vector) -> Drag {
+fn nudge(parcel: Parcel, hint: Wedge?, way: Vector) -> Drag {
   start = resting_stance(parcel, 0).behind(36)
-  Drag { ..(begin(parcel, none, start) else panic("it missed")), at: start + way, hints }
+  Drag { ..(begin(parcel, none, start) else panic("it missed")), at: start + way, hint }
 }
 
 test "a click on a wedge, wherever it is, neither moves it nor draws a complaint" {
@@ -14,7 +14,7 @@ test "a click on a wedge, wherever it is, neither moves it nor draws a complaint
   var parcel = Parcel(Cat(each(Pose.all), angle: 15 * each(0..6)), 1)
   for spot in 0..parcel.cat.spots.size {
     if parcel.put(0, Wedge { spot }) is not none { continue }
-    click = nudge(parcel, [], Vector {})
+    click = nudge(parcel, none, Vector {})
     expect click.refusal(parcel) is none and click.dropped(parcel).slots == parcel.slots
   }
 }
@@ -28,7 +28,7 @@ test "a finger that wobbles as it taps a wedge doesn't lose it to a hint, but a 
       if parcel.put(0, wedge) is not none { continue }
       resting = wedge.stance(order.cat)
       wobble = vector.heading(360.0 * rng.float()) * (6.0 * rng.float())
-      tap = nudge(parcel, order.plan, wobble)
+      tap = nudge(parcel, hint, wobble)
       expect tap.dropped(parcel).slots[0]?.tilt == wedge.tilt
 
       // The nearest spot to where the tip is carried is no further from there than its own was.
@@ -36,7 +36,7 @@ test "a finger that wobbles as it taps a wedge doesn't lose it to a hint, but a 
 
       to_hint = hint.stance(order.cat).behind(36) - resting.behind(36)
       if to_hint.length() > 10.0 {
-        expect nudge(parcel, [hint], to_hint).dropped(parcel).slots[0] == hint
+        expect nudge(parcel, hint, to_hint).dropped(parcel).slots[0] == hint
       }
     }
   }

@@ -21,6 +21,13 @@ pub fn Hint.move(self) -> Move? {
   if self is :make(move) { move } else { none }
 }
 
+// Where a slot's wedge would snap to. It has to be the one that's meant, which for an add is any
+// that's in the tray.
+pub fn Hint.place_for(self, parcel: Parcel, slot: Int) -> Wedge? {
+  move = try @move()
+  if parcel.slots[slot] == move.from { move.to } else { none }
+}
+
 // Each stray moves once, into the goal or else to the tray, and wedges are added only to make up
 // four. So the whole way takes no more moves than there are wedges in the box, or four.
 fn moves_toward(parcel: Parcel, goal: [Wedge]) -> List<Move> {

@@ -7,7 +7,8 @@
 .pores { stroke: #0d4d40; stroke-width: 2.4; stroke-linecap: round; opacity: 0.25 }
 .pin { fill: #f4f6f7; stroke: #44565c; stroke-width: 2 }
 .halo { stroke: #0000001f; stroke-width: 8; stroke-linejoin: round }
-.hint { fill: #ffffff30; stroke: white; stroke-width: 2; stroke-dasharray: 6 5 }
+.hint { fill: #ffffff70; stroke: var(--ink); stroke-width: 3; stroke-dasharray: 7 5; pointer-events: none }
+.mark { fill: #ffffff20; stroke: var(--note); stroke-width: 4; pointer-events: none }
 .selected .halo { stroke: white }
 .focus-ring { display: none; stroke: white; stroke-width: 8; stroke-dasharray: 4 }
 .wedge:focus-visible:not(.selected) .focus-ring { display: inline }

@@ -26,17 +26,14 @@ pub view Wedges() {
       <path class="pores" d="M3 3h.1M11 5h1M6 10v.6M14 12h.1"/>
     </pattern>
   </defs>
-  for i, hint in bench.hints key i {
-    stance = hint.stance(bench.packing.cat)
-    <path
-      id="hint-{i}"
-      class="hint"
-      d={shape}
-      transform={svg_text.transform(stance.tip, stance.angle)}
-    />
-  }
   if bench.selected_wedge is some(wedge) and bench.hand_refusal is none { <Knob wedge={wedge}/> }
   for slot in 0..bench.packing.dealt { <Piece slot={slot} stance={stance_of(slot)}/> }
+
+  // This goes on top, since it may be only a small turn from the wedge that's meant.
+  if bench.hinted_move?.to is some(wedge) {
+    stance = wedge.stance(bench.packing.cat)
+    <path class="hint" d={shape} transform={svg_text.transform(stance.tip, stance.angle)}/>
+  }
 }
 
 fn stance_of(slot: Int) -> Stance {
@@ -47,19 +44,22 @@ fn stance_of(slot: Int) -> Stance {
 
 view Piece(slot: Int, stance: Stance) {
   live is_in_hand = bench.in_hand?.slot == slot
+  live is_marked = bench.hinted_move?.slot == slot
   live whereabouts = wording.whereabouts(bench.packing.cat, bench.packing.slots[slot])
 
   <g
     id="wedge-{slot}"
     class="wedge"
     class.selected={bench.selected == slot and bench.selected_wedge is not none}
+    class.marked={@is_marked}
     class.refused={@is_in_hand and bench.hand_refusal is not none}
     transform={svg_text.transform(stance.tip, stance.angle)}
     role="img"
-    aria-label="Wedge {slot + 1}, {@whereabouts}"
+    aria-label="Wedge {slot + 1}, {@whereabouts}{if @is_marked { ", marked" } else { "" }}"
     tabindex={if bench.packing.slots[slot] is none or bench.is_sealed { -1 } else { 0 }}
     on.focus={bench.select(slot)}
   >
+    if @is_marked { <circle class="mark" cx="-35" r="41"/> }
     <path class="halo" d={shape}/>
     <path class="focus-ring" d={shape}/>
     <path class="foam" d={shape}/>

@@ -56,6 +56,14 @@ pub fn shown_grip(tab: BrowserTab) -> Int {
   tab.texts(css(".grip h3"))[0].words().list()[1].to_int() else panic("it has another form")
 }
 
+// The words and the marks always come and go together.
+pub fn shows_weak_way(tab: BrowserTab) -> Bool {
+  is_named = tab.has_text(css(".verdict"), "weak way")
+  expect (tab.count(css(".weak-arrow")) > 0) == is_named
+  expect (tab.count(css(".weak-pivot")) > 0) == tab.has_text(css(".verdict"), "purple cross")
+  is_named
+}
+
 // Opens the page for someone who has shipped the earlier orders, each with four wedges and no tip.
 pub fn open_at_order(number: Int) -> BrowserTab {
   bills = List.filled_by(number - 1, i => "[{i + 1}," + `{"wedges":4,"is_firm":false}]`)
@@ -68,7 +76,7 @@ pub fn open_at_order(number: Int) -> BrowserTab {
 // Asks for the next hint and drags a wedge from the tray onto it. Returns where the hint was.
 pub fn follow_hint(tab: BrowserTab, slot: Int) -> Stance {
   tab.press("h")
-  hint = drawn(tab, "#hint-{slot}")
+  hint = drawn(tab, ".hint")
   (from, to) = (drawn(tab, "#wedge-{slot}").behind(36), hint.behind(36))
   drag(tab, (from.x, from.y), (to.x, to.y))
   hint

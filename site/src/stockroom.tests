@@ -1,5 +1,5 @@
 import random
-import test_tabs { BrowserTab, becomes_true, css, open_tab, wait }
+import test_tabs { BrowserTab, becomes_true, css, open_tab, role, wait }
 import ./cat { Cat }
 import ./foam { Stance }
 import ./player { click_at, drawn, open_at_order, pack_sitting_cat, tally }
@@ -119,8 +119,9 @@ test "an antique opens with her wedges, but no selection, hints or history" {
   tab.press_in(css("#wedge-0"), "backspace")
   tab.press_in(css("#wedge-1"), "backspace")
   tab.click("Undo")
-  expect tab.count(css(".wedge.selected")) == 1 and tab.count(css(".hint")) == 3
-  expect tab.is_enabled("Undo") and tab.is_enabled("Redo")
+  tab.press("h")
+  expect tab.count(css(".wedge.selected")) == 1 and tab.count(css(".hint")) == 1
+  expect tab.is_enabled(role(:button, "Undo")) and tab.is_enabled("Redo")
   left = wedges(tab)
 
   // Duchess has the same pose.

@@ -2,6 +2,7 @@
 import icons { Icon }
 import widgets/shortcuts { Command, Keys }
 import ./bench
+import ./shop
 
 const spots_per_step = 3
 const degrees_per_step = 5
@@ -20,7 +21,8 @@ pub table Tool | label: Str                         | keys: Keys {
   undo         | "Undo"                             | "mod+z"
   redo         | "Redo"                             | "mod+shift+z"
   clear        | "Put every wedge back"             | ""
-  hint         | "Show a good place for a wedge"    | "h"
+  hint         | "Show a hint"                      | "h"
+  follow       | "Do what the hint says"            | "d"
   let_go       | "Let go of the wedge"              | "escape"
 }
 
@@ -44,12 +46,13 @@ fn can_use(tool: Tool) -> Bool {
     :undo => bench.can_undo
     :redo => bench.can_redo
     :clear => bench.packing.left() < bench.packing.dealt
-    :hint => not bench.unseen_hints.is_empty()
+    :hint => true
+    :follow => bench.hinted_move is not none
     :let_go => bench.selected is not none
   }
 }
 
-fn use(tool: Tool) {
+pub fn use(tool: Tool) {
   bench.interrupt()
   match tool {
     :add => bench.add()
@@ -65,7 +68,8 @@ fn use(tool: Tool) {
     :undo => bench.step_back()
     :redo => bench.step_forward()
     :clear => bench.clear()
-    :hint => bench.show_hint()
+    :hint => bench.show_hint(shop.order)
+    :follow => bench.follow_hint()
     :let_go => bench.let_go()
   }
 }

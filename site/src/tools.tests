@@ -76,7 +76,8 @@ test "following the hints earns three stars" {
   tab = player.open_at_order(number)
   for slot in 0..4 { _ = player.follow_hint(tab, slot) }
 
-  expect tally(tab) == "4 + {dealt - 4}" and tab.is_disabled("Show a good place for a wedge")
+  tab.click("Show a hint")
+  expect tally(tab) == "4 + {dealt - 4}" and tab.is_visible("This box already earns three stars.")
   tab.click("Ship her")
   expect tab.count(css(".label .earned")) == 3
   tab.press_in("Next cat", "enter")
@@ -124,9 +125,9 @@ fn steer(tab: BrowserTab, wanted: Stance) {
 test "the keys alone can set a wedge on a hint" {
   set_time_limit(120s)
   tab = player.open_at_order(4)
-  for key in ["h", "h", "n"] { tab.press(key) }
-
-  hint = drawn(tab, "#hint-1")
+  tab.press("h")
+  hint = drawn(tab, ".hint")
+  tab.press("n")
   for _ in 0..200 {
     if drawn(tab, "#wedge-0").tip.distance_to(hint.tip) < 12.0 { break }
     tab.press("right")

@@ -1,19 +1,11 @@
-import test_tabs { BrowserTab, css, open_tab, wait }
+import test_tabs { css, open_tab, wait }
 import ./foam { Stance }
-import ./player { carry, drawn, pack_sitting_cat_weakly, shown_grip }
+import ./player { carry, drawn, pack_sitting_cat_weakly, shown_grip, shows_weak_way }
 import ./vector { Vector }
 
 with test_tabs
 
 const twist = "Her weak way is to twist counterclockwise around the purple cross."
-
-// The words and the marks always come and go together.
-pub fn shows_weak_way(tab: BrowserTab) -> Bool {
-  is_named = tab.has_text(css(".verdict"), "weak way")
-  expect (tab.count(css(".weak-arrow")) > 0) == is_named
-  expect (tab.count(css(".weak-pivot")) > 0) == tab.has_text(css(".verdict"), "purple cross")
-  is_named
-}
 
 test "a weak hold shows the twist that's resisted least, and she keeps still" {
   set_time_limit(120s)
@@ -46,7 +38,7 @@ test "the weak way follows a drag and Undo, and is hidden while the box is seale
   tab.click("Ship her")
   wait(1.3s)
   expect tab.has_text(css(".advice"), "You made $8.") and tab.count(css(".label .earned")) == 2
-  expect not shows_weak_way(tab) and tab.is_disabled("Show a good place for a wedge")
+  expect not shows_weak_way(tab) and tab.is_disabled("Show a hint")
   tab.press_in("Repack her", "enter")
   expect shows_weak_way(tab) and tab.is_visible(twist)
 }

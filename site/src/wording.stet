@@ -1,5 +1,6 @@
 // Puts the game's findings into words.
 import ./cat { Cat }
+import ./hint { Hint, Move }
 import ./ledger { Bill }
 import ./vector
 import ./wedge { Refusal, Wedge }
@@ -21,6 +22,10 @@ const compass: List<Text> = [
   "right", "down and right", "down", "down and left", "left", "up and left", "up", "up and right",
 ]
 
+const sides: List<Text> = [
+  "right", "lower right", "bottom", "lower left", "left", "upper left", "top", "upper right",
+]
+
 pub fn escape(glide: Glide) -> Text { "She can {motion(glide, "red cross")}." }
 pub fn weak_way(glide: Glide) -> Text { "Her weak way is to {motion(glide, "purple cross")}." }
 
@@ -39,7 +44,29 @@ pub fn whereabouts(cat: Cat, slot: Wedge?) -> Text {
   "pushing {direction(wedge.stance(cat).angle)}"
 }
 
-fn direction(degrees: F64) -> Text { compass[vector.rounded(degrees / 45.0).floor_mod(8)] }
+fn direction(degrees: F64) -> Text { compass[eighth(degrees)] }
+fn eighth(degrees: F64) -> Int { vector.rounded(degrees / 45.0).floor_mod(8) }
+
+pub fn suggestion(hint: Hint, cat: Cat) -> Text {
+  move = hint.move() else return "This box already earns three stars."
+  outcome = if move.grip == 0 { "She'd be loose for now." } else { "She'd have a grip of {move.grip}." }
+  "{instruction(move, cat)}. {outcome}"
+}
+
+fn instruction(move: Move, cat: Cat) -> Text {
+  meant = move.from.map(from => "the marked wedge {place(from, cat)}") else "a wedge"
+  to = move.to else return "Put back {meant}"
+  tilt = if to.tilt == 0 { "square to her" } else { "tilted {angle(to.tilt)}" }
+  from = move.from else return "Add {meant} {place(to, cat)}, {tilt}"
+  if from.spot == to.spot { return "Turn {meant} by {angle(to.tilt - from.tilt)}" }
+  "Move {meant} to the dashed one {place(to, cat)}, {tilt}"
+}
+
+fn place(wedge: Wedge, cat: Cat) -> Text { "at the {sides[eighth(wedge.stance(cat).tip.degrees())]}" }
+
+fn angle(degrees: Int) -> Text {
+  "{degrees.abs()}° {if degrees > 0 { "clockwise" } else { "counterclockwise" }}"
+}
 
 // What it would take to earn another star.
 pub fn advice(bill: Bill, firm_grip: Int) -> Text {

@@ -1,0 +1,92 @@
+import test_tabs { BrowserTab, css, open_tab }
+import ./player {
+  click_at, drawn, pack_sitting_cat, pack_sitting_cat_weakly, shown_grip, shows_weak_way, tally,
+}
+import ./vector { Vector }
+
+with test_tabs
+
+fn words(tab: BrowserTab) -> Text { tab.texts(css("#hint-note [role=status]")).join("") }
+
+fn marked(tab: BrowserTab) -> Text? { tab.attribute(css(".wedge.marked"), "id") }
+
+fn offers_no_move(tab: BrowserTab) -> Bool {
+  tab.count(css(".hint, .mark")) == 0 and not tab.is_visible("Do it")
+}
+
+test "a hint turns one wedge of the weak four, and doing it is one ordinary move" {
+  set_time_limit(120s)
+  tab = open_tab("/")
+  pack_sitting_cat_weakly(tab)
+  for _ in 0..2 { tab.click("Show a hint") }
+
+  dashed = drawn(tab, ".hint")
+  turn = vector.rounded(drawn(tab, "#wedge-0").angle - dashed.angle)
+  expect dashed.tip == Vector { x: -51.0, y: 210.0 } and 20 <= turn <= 30
+  expect words(tab)
+    == "Turn the marked wedge at the bottom by {turn}° counterclockwise. She'd have a grip of 16."
+  expect marked(tab) == "wedge-0" and shown_grip(tab) == 5
+  tab.click("Do it")
+  expect tally(tab) == "4 + 2" and shown_grip(tab) == 16 and drawn(tab, "#wedge-0") == dashed
+  expect words(tab) == "" and offers_no_move(tab) and not shows_weak_way(tab)
+  tab.press("h")
+  expect words(tab) == "This box already earns three stars." and offers_no_move(tab)
+  tab.click("Undo")
+  expect shown_grip(tab) == 5 and words(tab) == ""
+  tab.click("Redo")
+  tab.reload()
+  expect shown_grip(tab) == 16
+}
+
+test "only the marked wedge snaps to the dashed one, and an abandoned drag leaves the hint" {
+  set_time_limit(120s)
+  tab = open_tab("/")
+  player.pack_sitting_cat_by_her_head(tab)
+  tab.press("h")
+  dashed = drawn(tab, ".hint")
+  expect dashed.tip == Vector { x: 56.0, y: -12.0 } and marked(tab) == "wedge-3"
+  expect words(tab)
+    == "Move the marked wedge at the top to the dashed one at the right, "
+      + "tilted 30° counterclockwise. She'd have a grip of 15."
+  player.carry(tab, (-200, 110), (56, -12))
+  expect player.is_wedge_at(tab, 2, 56, -12) and drawn(tab, "#wedge-2").angle == dashed.angle + 30.0
+  tab.press("escape")
+  tab.pointer_up()
+  expect drawn(tab, ".hint") == dashed and shown_grip(tab) == 5
+  player.drag(tab, (-22, -212), (56, -12))
+  expect drawn(tab, "#wedge-3") == dashed and offers_no_move(tab)
+  tab.click("Ship her")
+  expect tab.has_text(css(".advice"), "You made $12.") and tab.count(css(".label .earned")) == 3
+}
+
+test "a hint adds the fourth wedge, by keys alone" {
+  tab = open_tab("/")
+  for (x, y) in [(-100.0, 215.0), (40.0, 215.0), (-125.0, 0.0)] { click_at(tab, x, y) }
+
+  expect tab.is_visible("She's loose!") and not shows_weak_way(tab)
+  tab.press("d")
+  expect tally(tab) == "3 + 3" and tab.texts(css(".charge:last-child dd")) == ["—"]
+  tab.press("h")
+  expect drawn(tab, ".hint").tip.distance_to(Vector { x: 37.0, y: -39.0 }) <= 5.0
+  expect words(tab).starts_with("Add a wedge at the upper right, tilted ")
+    and words(tab).ends_with("a grip of 19.")
+  tab.press("d")
+  expect tally(tab) == "4 + 2" and shown_grip(tab) == 19
+  expect tab.texts(css(".charge:last-child dd")) == ["$12"]
+}
+
+test "a hint puts back a fifth wedge, and outlasts a click and a refused drop, but not Undo" {
+  set_time_limit(120s)
+  tab = open_tab("/")
+  pack_sitting_cat(tab)
+  click_at(tab, -168, 130)
+  expect shown_grip(tab) == 15 and not shows_weak_way(tab)
+  tab.press("h")
+  click_at(tab, -100, 250)
+  player.drag(tab, (-100, 250), (-95, -215))
+  expect tab.is_visible("Not on her ear! It would snap.")
+  expect words(tab) == "Put back the marked wedge at the lower left. She'd have a grip of 15."
+  expect marked(tab) == "wedge-4" and tab.count(css(".hint")) == 0 and tab.is_visible("Do it")
+  tab.click("Undo")
+  expect words(tab) == "" and offers_no_move(tab)
+}
