@@ -85,7 +85,7 @@ pub fn press(pointer: Int, at: Vector) {
 }
 
 pub fn move(pointer: Int, at: Vector) {
-  if pointer == @pointer_id and @in_hand is some(held) { @in_hand = Drag { ..held, at } }
+  if pointer == @pointer_id and @in_hand is some(held) { @in_hand = held.moved(at) }
 }
 
 pub fn release(pointer: Int) {

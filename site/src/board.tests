@@ -82,3 +82,29 @@ test "a click that selects a wedge doesn't pull it onto a hint" {
   click_at(tab, tuned.behind(36).x, tuned.behind(36).y)
   expect drawn(tab, "#wedge-0") == tuned
 }
+
+test "a wedge that's carried off and back snaps to a hint that only turns it" {
+  tab = open_tab("/")
+  player.pack_sitting_cat_weakly(tab)
+  tab.press("h")
+  dashed = drawn(tab, ".hint")
+  carry(tab, (-51, 250), (-120, 250))
+  tab.point_at(board, each(-51.0, -48.0), 250)
+  tab.pointer_up()
+  expect drawn(tab, "#wedge-0") == dashed
+}
+
+test "any wedge from the tray snaps to a hint that adds one, but none from the box does" {
+  tab = open_tab("/")
+  for (x, y) in [(-100.0, 215.0), (40.0, 215.0), (-125.0, 0.0)] { click_at(tab, x, y) }
+
+  tab.press("h")
+  dashed = drawn(tab, ".hint")
+  carry(tab, (-100, 250), (dashed.tip.x, dashed.tip.y))
+  expect drawn(tab, "#wedge-0").tip == dashed.tip and drawn(tab, "#wedge-0").angle != dashed.angle
+  tab.press("h")
+  tab.pointer_up()
+  expect is_wedge_at(tab, 0, -100, 210) and drawn(tab, ".hint") == dashed
+  drag(tab, (160, 405), (dashed.tip.x, dashed.tip.y))
+  expect drawn(tab, "#wedge-5") == dashed and player.shown_grip(tab) == 19
+}

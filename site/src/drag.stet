@@ -22,8 +22,17 @@ const drift_distance = 160.0
 pub type Grasp = carry(to_tip: Vector) | turn(wedge: Wedge)
 pub type Aim = against(wedge: Wedge) | adrift(stance: Stance)
 
-// A wedge that's carried close to its `hint` takes that exact place and tilt.
-pub data Drag { slot: Int, grasp: Grasp, start: Vector, at: Vector, hint: Wedge? = none }
+// A wedge that's carried close to its `hint` takes that exact place and tilt. A hint may only
+// turn it, so a drag that has gone further than a tap isn't one, even if it comes back to its
+// start.
+pub data Drag {
+  slot: Int,
+  grasp: Grasp,
+  start: Vector,
+  at: Vector,
+  hint: Wedge? = none,
+  is_tap: Bool = true,
+}
 
 pub fn resting_stance(parcel: Parcel, slot: Int) -> Stance {
   if parcel.slots[slot] is some(wedge) { return wedge.stance(parcel.cat) }
@@ -64,8 +73,13 @@ fn slot_under(parcel: Parcel, point: Vector) -> Int? {
   nearest
 }
 
+pub fn Drag.moved(self, at: Vector) -> Drag {
+  Drag { ..self, at, is_tap: @is_tap and at.distance_to(@start) < tap_range }
+}
+
 pub fn Drag.aim(self, parcel: Parcel) -> Aim {
-  if @at == @start and parcel.slots[@slot] is some(wedge) { return :against(wedge) }
+  is_unmoved = @at == @start and (@is_tap or @hint is none)
+  if is_unmoved and parcel.slots[@slot] is some(wedge) { return :against(wedge) }
   match @grasp {
     :carry(to_tip) => @carried(parcel, to_tip)
     :turn(wedge) => {
@@ -79,8 +93,7 @@ pub fn Drag.aim(self, parcel: Parcel) -> Aim {
 fn Drag.carried(self, parcel: Parcel, to_tip: Vector) -> Aim {
   tip = @at + to_tip * max(0.0, 1.0 - @at.distance_to(@start) / drift_distance)
   if @hint is some(hint) and distance_to_hint(parcel, hint, tip) < hint_range {
-    is_tap = @at.distance_to(@start) < tap_range
-    return :against(if is_tap and parcel.slots[@slot] is some(wedge) { wedge } else { hint })
+    return :against(if @is_tap and parcel.slots[@slot] is some(wedge) { wedge } else { hint })
   }
 
   if parcel.cat.depth_of(tip) > -snap_range {
@@ -120,8 +133,11 @@ pub fn Drag.dropped(self, parcel: Parcel) -> Parcel {
     :adrift(_) => result.slots.get(@slot) is some(none)
   }
 
-  // A click that only selects a wedge never disturbs the packing.
-  claim if @at == @start and parcel.slots.get(@slot) is some(some(_)) {
+  // A click that only selects a wedge never disturbs the packing. Nor does bringing one back to
+  // where it was picked up, unless it has a hint to snap to.
+  claim if @at == @start
+      and (@is_tap or @hint is none)
+      and parcel.slots.get(@slot) is some(some(_)) {
     result.slots == parcel.slots
   }
 

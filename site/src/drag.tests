@@ -6,7 +6,7 @@ import ./poses { Pose }
 // Presses the middle of the first wedge, and moves the pointer some way.
 fn nudge(parcel: Parcel, hint: Wedge?, way: Vector) -> Drag {
   start = resting_stance(parcel, 0).behind(36)
-  Drag { ..(begin(parcel, none, start) else panic("it missed")), at: start + way, hint }
+  Drag { ..(begin(parcel, none, start) else panic("it missed")), hint }.moved(start + way)
 }
 
 test "a click on a wedge, wherever it is, neither moves it nor draws a complaint" {
