@@ -60,10 +60,10 @@ view CatInBox() {
     <Figurine pose={@cat.pose} angle={@cat.angle} mood={mood()}/>
     <Cracks cat={@cat}/>
     if shaker.glide is some(glide) {
-      <Arrows parcel={bench.packing} glide={glide} way={:escape}/>
+      <Arrows parcel={bench.packing} glide={glide} way={:escape} dashed={bench.hinted_move?.to}/>
     }
     if shop.weak_glide is some(glide) {
-      <Arrows parcel={bench.packing} glide={glide} way={:weak}/>
+      <Arrows parcel={bench.packing} glide={glide} way={:weak} dashed={bench.hinted_move?.to}/>
     }
   </g>
 }

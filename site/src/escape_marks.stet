@@ -1,12 +1,16 @@
 // Draws arrows where the cat is heading, and a cross on the point that she twists about. Her weak
 // way has marks of other shapes, so that it's never taken for an escape.
-import ./foam
+import ./foam { Stance }
 import ./parcel { Parcel }
 import ./svg_text
 import ./vector { Vector }
+import ./wedge { Wedge }
 import ./wiggle { Glide }
 
 const spots_between_arrows = 17
+
+// A wedge reaches 38 from its middle, and an arrow's head reaches 10 from its shaft.
+const room_for_dashed_wedge = 48.0
 
 // An arrow starts `gap` from her outline, where that goes outward by at least `least_lead`. Nothing
 // acts out her weak way, so it has arrows along her outline too, or a round cat's twist would have
@@ -18,7 +22,7 @@ pub table Way | gap: F64 | least_lead: F64 {
 
 data Arrow { start: Vector, angle: F64, length: F64 }
 
-fn arrows(parcel: Parcel, glide: Glide, way: Way) -> List<Arrow> {
+fn arrows(parcel: Parcel, glide: Glide, way: Way, dashed: Wedge?) -> List<Arrow> {
   var found = List<Arrow>()
   for i in 0..parcel.cat.spots.size by spots_between_arrows {
     spot = parcel.cat.spots[i]
@@ -34,15 +38,25 @@ fn arrows(parcel: Parcel, glide: Glide, way: Way) -> List<Arrow> {
 
     // Her weak way's arrows are solid, and would hide each other in a nook.
     if way == :weak and found.any(other => other.start.distance_to(start) < 24.0) { continue }
-    found.push(Arrow { start, angle: velocity.degrees(), length })
+    arrow = Arrow { start, angle: velocity.degrees(), length }
+    if dashed is some(wedge) and arrow.may_touch(wedge.stance(parcel.cat), way) { continue }
+    found.push(arrow)
   }
 
   found
 }
 
-pub view Arrows(parcel: Parcel, glide: Glide, way: Way) {
+// An escape's arrows go along with her as she wiggles.
+fn Arrow.may_touch(self, wedge: Stance, way: Way) -> Bool {
+  reach = @length + if way == :escape { F64(wiggle.longest_travel) } else { 0.0 }
+  (middle, heading) = (wedge.behind(foam.length / 2.0), vector.heading(@angle))
+  nearest = @start + heading * (middle - @start).dot(heading).clamp(0.0, reach)
+  nearest.distance_to(middle) < room_for_dashed_wedge
+}
+
+pub view Arrows(parcel: Parcel, glide: Glide, way: Way, dashed: Wedge?) {
   <g aria-hidden="true">
-    for i, arrow in arrows(parcel, glide, way) key i {
+    for i, arrow in arrows(parcel, glide, way, dashed) key i {
       transform = svg_text.transform(arrow.start, arrow.angle)
       (length, neck) = (arrow.length.to_fixed(1), (arrow.length - 11.0).to_fixed(1))
       match way {

@@ -90,3 +90,18 @@ test "a hint puts back a fifth wedge, and outlasts a click and a refused drop, b
   tab.click("Undo")
   expect words(tab) == "" and offers_no_move(tab)
 }
+
+test "arrows make way for the dashed wedge, whether she's held or loose" {
+  tab = open_tab("/")
+  player.pack_sitting_cat_by_her_head(tab)
+  is_loose = each(false, true)
+  if is_loose {
+    tab.click("Undo")
+    tab.click(css(".jolt:nth-child(2)"))
+  }
+
+  arrows = css(if is_loose { ".arrow" } else { ".weak-arrow" })
+  before = tab.count(arrows)
+  tab.press("h")
+  expect 0 < tab.count(arrows) < before
+}
