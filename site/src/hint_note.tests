@@ -1,4 +1,4 @@
-import test_tabs { BrowserTab, css, open_tab }
+import test_tabs { BrowserTab, css, open_tab, wait }
 import ./player {
   click_at, drawn, pack_sitting_cat, pack_sitting_cat_weakly, shown_grip, shows_weak_way, tally,
 }
@@ -104,4 +104,89 @@ test "arrows make way for the dashed wedge, whether she's held or loose" {
   before = tab.count(arrows)
   tab.press("h")
   expect 0 < tab.count(arrows) < before
+}
+
+// Presses "Do it" until there's no move, holds each hint to its word, and counts the moves.
+fn do_every_hint(tab: BrowserTab) -> Int {
+  for made in 0..=6 {
+    tab.press("h")
+    if offers_no_move(tab) { return made }
+    said = words(tab)
+    tab.click("Do it")
+    expect said.ends_with(
+      if tab.is_visible("She's loose!") { "loose for now." } else { "a grip of {shown_grip(tab)}." }
+    )
+  }
+
+  panic("six moves weren't enough")
+}
+
+test "hints mend a box with an empty tray that no single move improves" {
+  set_time_limit(120s)
+  tab = player.open_at_order(5)
+  tab.store(:local, "box/5", player.box_of([(573, 0), (175, -29), (468, 0), (356, 19)]))
+  tab.reload()
+  expect tally(tab) == "4 + 0" and shown_grip(tab) == 18
+  expect do_every_hint(tab) == 2
+  expect tally(tab) == "4 + 0" and shown_grip(tab) >= 30
+}
+
+test "hints lead to three stars from an empty box, and from a full one" {
+  set_time_limit(120s)
+  tab = open_tab("/")
+  expect do_every_hint(tab) == 4 and tab.count(css(".met")) == 3
+  tab.click("Put every wedge back")
+  pack_sitting_cat_weakly(tab)
+  click_at(tab, -168, 130)
+  click_at(tab, -22, -180)
+  expect tally(tab) == "6 + 0"
+  expect do_every_hint(tab) <= 3 and tab.count(css(".met")) == 3
+}
+
+test "a hint is for this tab's box and saves nothing, but doing it is saved" {
+  set_time_limit(120s)
+  first = open_tab("/")
+  pack_sitting_cat_weakly(first)
+  second = open_tab("/")
+  expect tally(second) == "4 + 2"
+  second.click("Put every wedge back")
+  first.press("h")
+  expect marked(first) == "wedge-0" and words(first).ends_with("a grip of 16.")
+  third = open_tab("/")
+  expect tally(third) == "0 + 6"
+  first.click("Do it")
+  fourth = open_tab("/")
+  expect tally(fourth) == "4 + 2" and shown_grip(fourth) == 16
+  for tab in [first, second, third, fourth] { expect tab.texts(css(".takings")) == ["Earned $0"] }
+}
+
+test "a hint that's asked for or done during a drag is for the box as it was before" {
+  tab = open_tab("/")
+  pack_sitting_cat_weakly(tab)
+  for key in ["h", "d"] {
+    player.carry(tab, (40, 250), (-290, -250))
+    expect tally(tab) == "3 + 3"
+    tab.press(key)
+    tab.pointer_up()
+  }
+
+  expect tally(tab) == "4 + 2" and shown_grip(tab) == 16
+}
+
+test "a hint goes when she's shipped or another order opens, but not when shipping is refused" {
+  set_time_limit(120s)
+  tab = player.open_at_order(2)
+  tab.press("h")
+  tab.click("Ship her")
+  expect tab.is_visible("Do it")
+  tab.click("Order 1, Duchess, 2 stars")
+  wait(1s)
+  expect words(tab) == "" and offers_no_move(tab)
+  pack_sitting_cat_weakly(tab)
+  tab.press("h")
+  tab.click("Ship her")
+  tab.press("h")
+  expect words(tab) == "" and offers_no_move(tab)
+  tab.press_in("Repack her", "enter")
+  expect offers_no_move(tab)
 }

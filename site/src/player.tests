@@ -1,4 +1,5 @@
 // Plays the page as a person would, and reads back what it draws.
+import json
 import test_tabs { BrowserTab, css, open_blank_tab }
 import ./foam { Stance }
 import ./vector { Vector }
@@ -80,4 +81,10 @@ pub fn follow_hint(tab: BrowserTab, slot: Int) -> Stance {
   (from, to) = (drawn(tab, "#wedge-{slot}").behind(36), hint.behind(36))
   drag(tab, (from.x, from.y), (to.x, to.y))
   hint
+}
+
+// The saved text of a box that has wedges on these spots, with these tilts.
+pub fn box_of(places: [(Int, Int)]) -> Text {
+  slots = places.map(((spot, tilt)) => json.fill(`{"spot":?,"tilt":?}`, spot, tilt))
+  `{"slots":[` + slots.join(",") + `]}`
 }

@@ -2,7 +2,7 @@ import random
 import test_tabs { BrowserTab, becomes_true, css, open_tab, role, wait }
 import ./cat { Cat }
 import ./foam { Stance }
-import ./player { click_at, drawn, open_at_order, pack_sitting_cat, tally }
+import ./player { box_of, click_at, drawn, open_at_order, pack_sitting_cat, tally }
 import ./vector { Vector }
 
 with test_tabs
@@ -225,11 +225,6 @@ test "an antique's box is refused for a wedge on a crack, where the uncracked ca
   }
 
   expect fitted > 0
-}
-
-fn box_of(places: [(Int, Int)]) -> Text {
-  slots = places.map(((spot, tilt)) => json.fill(`{"spot":?,"tilt":?}`, spot, tilt))
-  `{"slots":[` + slots.join(",") + `]}`
 }
 
 test "a spoiled box opens empty, costs nothing, and can be packed as usual" {
