@@ -190,3 +190,27 @@ test "a hint goes when she's shipped or another order opens, but not when shippi
   tab.press_in("Repack her", "enter")
   expect offers_no_move(tab)
 }
+
+test "on any phone, the words, the button and both wedges are on the screen at once" {
+  set_time_limit(120s)
+  tab = open_tab("/")
+  player.pack_sitting_cat_by_her_head(tab)
+  for (width, height) in [
+    (320, 480), (360, 640), (412, 915), (568, 320), (640, 360), (844, 390), (932, 430),
+  ] {
+    tab.resize(width, height)
+    tab.reload()
+    wait(500ms)
+    tab.click("Show a hint")
+    expect not tab.overflows_horizontally(css("html"))
+      and not tab.overflows_horizontally(css("#hint-note"))
+    for part in ["#hint-note p", "#hint-note button", ".marked .foam", ".hint"] {
+      box = tab.bounding_box(css(part))
+      expect box.x >= 0.0 and box.x + box.width <= F64(width)
+      expect box.y >= 0.0 and box.y + box.height <= F64(height)
+    }
+
+    (note, board) = (tab.bounding_box(css("#hint-note")), tab.bounding_box(player.board))
+    expect note.y >= board.y + board.height or note.x >= board.x + board.width
+  }
+}

@@ -45,6 +45,11 @@ pub action change_order(number: Number) {
   take_order(number)
 }
 
+pub fn ask_for_hint() {
+  bench.show_hint(@order)
+  Window.scroll_into_view("hint-note")
+}
+
 pub fn ship() {
   // On a phone, the button is a long way below the box.
   Window.scroll_into_view("board")

@@ -32,6 +32,8 @@ p { margin: 0 }
 .verdict.held { background: #d9eedc }
 .verdict.held strong { color: var(--held) }
 
+@media (width < 24rem) { .verdict { min-height: 6.2rem } }
+
 .jolts { display: grid; grid-template-columns: repeat(6, 1fr); gap: 0.45rem }
 
 .jolt {

@@ -68,7 +68,7 @@ pub fn use(tool: Tool) {
     :undo => bench.step_back()
     :redo => bench.step_forward()
     :clear => bench.clear()
-    :hint => bench.show_hint(shop.order)
+    :hint => shop.ask_for_hint()
     :follow => bench.follow_hint()
     :let_go => bench.let_go()
   }

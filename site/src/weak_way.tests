@@ -51,3 +51,15 @@ test "a weak way that's a slide has no cross, and a loose cat has no weak way" {
   tab.click("Undo")
   expect tab.is_visible("She's loose!") and not shows_weak_way(tab)
 }
+
+test "on any screen, naming the weak way moves nothing that's below the verdict" {
+  tab = open_tab("/")
+  pack_sitting_cat_weakly(tab)
+  for width in [320, 360, 390, 1280] {
+    tab.resize(width, 720)
+    height = tab.bounding_box(css(".verdict")).height
+    tab.press("ctrl+z")
+    expect tab.bounding_box(css(".verdict")).height == height
+    tab.press("ctrl+shift+z")
+  }
+}
