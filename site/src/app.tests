@@ -21,6 +21,7 @@ test "the keys do nothing behind the help" {
   tab = open_tab("/")
   tab.click("How to play")
   expect tab.is_visible("How to pack a cat")
+  expect tab.has_text(css(".help"), "her weak way") and tab.has_text(css(".help"), "Do it")
   tab.press("n")
   tab.click("Back to the bench")
   tab.press("n")

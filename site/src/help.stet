@@ -41,6 +41,16 @@ view Help(on.close) {
         "one for shipping her, one for using only four wedges, and one for a firm grip. "
         "The grip is how well the wedges resist the motion that they resist least."
       </li>
+      <li>
+        <strong>"Look for her weak way. "</strong>
+        "If she's held but the grip isn't firm, thick purple arrows show that motion, "
+        "and a cross in a diamond shows what she'd turn about. Aim a wedge more squarely against them."
+      </li>
+      <li>
+        <strong>"Ask the bulb for a free hint. "</strong>
+        "It gives one move for your box, and six at most will earn three stars. Press “Do it”, or "
+        "carry the wedge in the ring to the dashed one. She may come loose on the way."
+      </li>
     </ul>
     <shortcuts.Sheet commands={tools.commands(Tool.all)}/>
     <button class="primary" on.click={on.close()}>"Back to the bench"</button>
