@@ -137,7 +137,11 @@ pub fn remove() {
   make_move(it => it.take_back(slot))
 }
 
-pub fn show_hint(order: Order) { @shipment.ask(order) }
+pub fn show_hint(order: Order) {
+  claim Storage.set never called
+
+  @shipment.ask(order)
+}
 
 pub fn follow_hint() {
   @selected = @hinted_move?.slot

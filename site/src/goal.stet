@@ -9,7 +9,7 @@ import ./cat { Cat }
 import ./grip { grip }
 import ./orders { Order }
 import ./parcel { Parcel }
-import ./wedge { Wedge }
+import ./wedge { Wedge, are_apart, suits }
 
 // An estimate that falls short by this much may only have been rounded.
 const rounding = 1e-6
@@ -23,7 +23,17 @@ type Search { cat: Frozen<Cat>, firm_grip: Int, placed: List<Candidate> }
 // Four wedges that look firm. `shift` is how far a stray's tip would have to go.
 type Offer { four: [Candidate; 4], shift: F64, estimate: F64 }
 
+spec fn is_firm_four(wedges: [Wedge], cat: Cat, firm_grip: Int) -> Bool {
+  wedges.size == 4
+    and grip(wedges.map(wedge => wedge.contact(cat).push())) >= firm_grip
+    and every i, wedge in wedges {
+      suits(wedge, cat) and every other in wedges[..i] { are_apart(wedge, other, cat) }
+    }
+}
+
 pub fn nearest_goal(parcel: Parcel, order: Order) -> List<Wedge> {
+  claim is_firm_four(result, parcel.cat, order.terms.firm_grip)
+
   search = Search(parcel, order)
   all = candidate.everywhere(parcel.cat)
   search.keeping_four()
@@ -90,6 +100,8 @@ fn Search.keeping_fewer(self, pool: [Candidate]) -> List<Wedge>? {
 }
 
 fn Search.complete(self, chosen: [Candidate], pool: [Candidate]) -> List<Wedge>? {
+  claim if result is some(found) { is_firm_four(found, @cat, @firm_grip) }
+
   if chosen is [a, b] { return @complete_pair(a, b, pool) }
   for i, next in pool {
     if @complete(chosen + [next], pool[i + 1..]) is some(goal) { return goal }
@@ -116,6 +128,8 @@ fn Search.looks_firm(self, estimated: F64) -> Bool { estimated >= F64(@firm_grip
 
 // Estimates only propose a goal. The game's own rules decide.
 fn Search.approved(self, four: [Candidate; 4]) -> List<Wedge>? {
+  claim if result is some(found) { is_firm_four(found, @cat, @firm_grip) }
+
   for i, one in four {
     if not four[..i].all(other => @go_together(one, other)) { return none }
   }

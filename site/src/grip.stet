@@ -19,24 +19,40 @@ pub fn grip(pushes: [Push]) -> Int {
   (100.0 * weakest(pushes).resistance / full_push).to_int_clamped(1)
 }
 
-// The motion that the wedges resist least, if they hold her. It's always one that three of them
-// resist equally.
+// The motion that the wedges resist least, if they hold her.
 pub fn weakest(pushes: [Push]) -> Strain {
+  claim result.resistance == F64.infinity()
+    or identical(result.resistance, resistance(pushes, result.motion))
+
+  claim every other in balanced_motions(pushes) {
+    not (resistance(pushes, other) < result.resistance)
+  }
+
   var least = Strain { motion: Motion {}, resistance: F64.infinity() }
+  motions = balanced_motions(pushes)
+  for i, motion in motions {
+    invariant every other in motions[..i] { not (resistance(pushes, other) < least.resistance) }
+
+    strain = Strain { motion, resistance: resistance(pushes, motion) }
+    if strain.is_weaker_than(least) { least = strain }
+  }
+
+  least
+}
+
+// The weakest motion is always one that three of the wedges resist equally.
+fn balanced_motions(pushes: [Push]) -> List<Motion> {
+  var motions = List<Motion>()
   for i, first in pushes {
     for j, second in pushes[..i] {
       for third in pushes[..j] {
         line = second.minus(first).cross(third.minus(first))
-        if line.length() == 0.0 { continue }
-        for motion in [line, line.scaled(-1)] {
-          strain = Strain { motion, resistance: resistance(pushes, motion) }
-          if strain.is_weaker_than(least) { least = strain }
-        }
+        if line != Motion {} { motions.extend([line, line.scaled(-1)]) }
       }
     }
   }
 
-  least
+  motions
 }
 
 // A motion is resisted by whichever wedge it runs into fastest.

@@ -49,7 +49,9 @@ pub fn pack_sitting_cat_weakly(tab: BrowserTab) {
 // Two wedges under the first cat, one at her left side and one on her head, which only just stop
 // her from sliding right.
 pub fn pack_sitting_cat_by_her_head(tab: BrowserTab) {
-  for (x, y) in [(-93.0, 215.0), (57.0, 215.0), (-166.0, 112.0), (-22.0, -180.0)] { click_at(tab, x, y) }
+  for (x, y) in [(-93.0, 215.0), (57.0, 215.0), (-166.0, 112.0), (-22.0, -180.0)] {
+    click_at(tab, x, y)
+  }
 }
 
 // The grip that's on the slip.

@@ -19,6 +19,9 @@ pub live acted = if bench.in_hand is none { @escape.map(way => Wiggle(way)) } el
 
 pub live travel = @acted?.travel_at(@swing) else 0.0
 
+// A held cat never moves, even while her weak way shows.
+tested claim if bench.packing.passes() { @glide is none and @travel == 0.0 }
+
 pub fn ask(jolt: Jolt) {
   @asked = jolt
   @times_asked += 1

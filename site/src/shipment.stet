@@ -1,7 +1,8 @@
 // One order's box, from the first wedge until it's taped shut.
 import extra/undo
 import ./drag { Drag }
-import ./hint { Hint }
+import ./grip { grip }
+import ./hint { Hint, is_honest }
 import ./orders { Order }
 import ./parcel { Parcel, fits }
 import ./wedge { Refusal, Wedge }
@@ -19,9 +20,12 @@ pub type Shipment {
   claim every method {
     if old @is_sealed { identical(@settled, old @settled) }
   }
+  // A hint that's showing is always for the box as it stands, and a sealed box has none.
+  claim if @hint is some(:make(move)) { is_honest(move, @settled) }
+  claim if @is_sealed { @hint is none }
 
 pub fn Shipment.new(take parcel: Parcel) -> Shipment {
-  claim identical(result.settled, parcel) and not result.is_sealed
+  claim identical(result.settled, parcel) and not result.is_sealed and result.hint is none
 
   Shipment { settled: parcel, is_sealed: false, history: undo.History<Parcel>.new(), hint: none }
 }
@@ -79,18 +83,32 @@ pub fn Shipment.end_drag(edit self, held: Drag) {
 pub fn Shipment.clear(edit self) { @settle(@settled.emptied()) }
 
 pub fn Shipment.ask(edit self, order: Order) {
+  claim identical(self, Shipment { ..old self, hint: @hint })
+  claim (@hint is none) == @is_sealed
+  claim if old @hint is not none { @hint == old @hint }
+
   if not @is_sealed and @hint is none { @hint = Hint(@settled, order) }
 }
 
 pub fn Shipment.follow_hint(edit self) {
+  // It changes the one wedge, gives just the grip that was promised, and uses the hint up.
+  claim if old @hint is some(:make(hinted)) {
+    grip(@settled.pushes()) == hinted.grip
+      and @hint is none
+      and every i, before in (old @settled).slots {
+        @settled.slots.get(i) == some(if i == hinted.slot { hinted.to } else { before })
+      }
+  }
+
   move = @hint?.move() else return
-  if move.to is some(wedge) { _ = @put(move.slot, wedge) } else { @take_back(move.slot) }
+  @settle(hint.changed(@settled, move.slot, move.to))
 }
 
 fn Shipment.settle(edit self, take changed: Parcel) {
   // No move swaps the cat, or changes how many wedges were dealt.
   proved require changed.dealt == @settled.dealt and identical(changed.cat, @settled.cat)
   claim if not @is_sealed { @settled.slots == changed.slots }
+  claim @hint == if @settled.slots == (old @settled).slots { old @hint } else { none }
 
   if @is_sealed or changed.slots == @settled.slots { return }
   @hint = none

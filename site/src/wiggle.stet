@@ -19,7 +19,7 @@ const tolerance = 0.3
 pub data Glide { velocity: Vector, spin: F64 }
 
 // A glide follows a motion if each of its three parts is the motion's, divided by the same speed.
-spec fn follows(glide: Glide, motion: Motion) -> Bool {
+pub spec fn follows(glide: Glide, motion: Motion) -> Bool {
   any speed: F64 { not (speed < 0.0) and is_scaled(glide, motion, speed) }
 }
 

@@ -49,7 +49,12 @@ fn eighth(degrees: F64) -> Int { vector.rounded(degrees / 45.0).floor_mod(8) }
 
 pub fn suggestion(hint: Hint, cat: Cat) -> Text {
   move = hint.move() else return "This box already earns three stars."
-  outcome = if move.grip == 0 { "She'd be loose for now." } else { "She'd have a grip of {move.grip}." }
+  outcome = if move.grip == 0 {
+    "She'd be loose for now."
+  } else {
+    "She'd have a grip of {move.grip}."
+  }
+
   "{instruction(move, cat)}. {outcome}"
 }
 
@@ -62,7 +67,9 @@ fn instruction(move: Move, cat: Cat) -> Text {
   "Move {meant} to the dashed one {place(to, cat)}, {tilt}"
 }
 
-fn place(wedge: Wedge, cat: Cat) -> Text { "at the {sides[eighth(wedge.stance(cat).tip.degrees())]}" }
+fn place(wedge: Wedge, cat: Cat) -> Text {
+  "at the {sides[eighth(wedge.stance(cat).tip.degrees())]}"
+}
 
 fn angle(degrees: Int) -> Text {
   "{degrees.abs()}° {if degrees > 0 { "clockwise" } else { "counterclockwise" }}"
