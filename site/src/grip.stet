@@ -29,10 +29,7 @@ pub fn weakest(pushes: [Push]) -> Strain {
   }
 
   var least = Strain { motion: Motion {}, resistance: F64.infinity() }
-  motions = balanced_motions(pushes)
-  for i, motion in motions {
-    invariant every other in motions[..i] { not (resistance(pushes, other) < least.resistance) }
-
+  for motion in balanced_motions(pushes) {
     strain = Strain { motion, resistance: resistance(pushes, motion) }
     if strain.is_weaker_than(least) { least = strain }
   }

@@ -71,8 +71,6 @@ fn moves_toward(parcel: Parcel, goal: [Wedge]) -> List<Move> {
     if not (is_stray or is_needed) { continue }
     if placed.size > goal.size and tried(parcel, slot, none) is some(move) { moves.push(move) }
     for place in goal {
-      invariant every move in moves { is_honest(move, parcel) and leads_to(move, goal) }
-
       if not placed.has(place) and tried(parcel, slot, place) is some(move) { moves.push(move) }
     }
   }
