@@ -214,3 +214,13 @@ test "on any phone, the words, the button and both wedges are on the screen at o
     expect note.y >= board.y + board.height or note.x >= board.x + board.width
   }
 }
+
+// A search for slow boxes ended at this one. `stet profile` on this test times its hint.
+test "the slowest box that's known gets its hints too" {
+  set_time_limit(120s)
+  tab = player.open_at_order(6)
+  tab.store(:local, "box/6", player.box_of([(154, 25), (127, 30), (183, 8), (173, 8)]))
+  tab.reload()
+  expect tally(tab) == "4 + 0"
+  expect do_every_hint(tab) <= 4 and tab.count(css(".met")) == 3
+}
