@@ -1,5 +1,6 @@
 import test_tabs { css, open_tab }
-import ./player { board, carry, click_at, drag, drawn, is_wedge_at, tally }
+import ./player { board, carry, click_at, drag, drawn, is_wedge_at, shown_grip, tally }
+import ./vector { Vector }
 
 with test_tabs
 
@@ -24,6 +25,30 @@ test "a wedge stays put when it's clicked, slides when it's dragged, and can be 
   expect tally(tab) == "0 + 6"
   tab.pointer_up()
   expect is_wedge_at(tab, 0, -160, 366) and tally(tab) == "0 + 6"
+}
+
+test "a press that wobbles only selects a wedge, but a drag that comes back near its start moves it" {
+  tab = open_tab("/")
+  player.pack_sitting_cat(tab)
+  drag(tab, (-99, 246), (-94, 246))
+  expect tab.attribute(css(".wedge.selected"), "id") == "wedge-0"
+  expect drawn(tab, "#wedge-0").tip == Vector { x: -99.0, y: 210.0 } and shown_grip(tab) == 15
+  carry(tab, (-99, 246), (-87, 246))
+  tab.point_at(board, -96, 246)
+  tab.pointer_up()
+  expect drawn(tab, "#wedge-0").tip == Vector { x: -96.0, y: 210.0 } and shown_grip(tab) == 14
+}
+
+test "a finger that wobbles on any wedge leaves the hint showing" {
+  tab = open_tab("/")
+  player.pack_sitting_cat_weakly(tab)
+  tab.press("h")
+  for x in [-51.0, 40.0] {
+    tab.finger_down(board, x, 246)
+    tab.finger_move(board, x + 6.0, 249)
+    tab.finger_up()
+    expect tab.is_visible("Do it") and shown_grip(tab) == 5
+  }
 }
 
 test "a wedge that's dropped on her ear or tail goes back to where it came from" {

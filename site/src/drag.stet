@@ -22,9 +22,8 @@ const drift_distance = 160.0
 pub type Grasp = carry(to_tip: Vector) | turn(wedge: Wedge)
 pub type Aim = against(wedge: Wedge) | adrift(stance: Stance)
 
-// A wedge that's carried close to its `hint` takes that exact place and tilt. A hint may only
-// turn it, so a drag that has gone further than a tap isn't one, even if it comes back to its
-// start.
+// A wedge that's carried close to its `hint` takes that exact place and tilt. A drag that has gone
+// further than a tap isn't one, even if it comes back to its start.
 pub data Drag {
   slot: Int,
   grasp: Grasp,
@@ -74,12 +73,15 @@ fn slot_under(parcel: Parcel, point: Vector) -> Int? {
 }
 
 pub fn Drag.moved(self, at: Vector) -> Drag {
+  claim result.is_tap == (@is_tap and at.distance_to(@start) < 8.0)
+
   Drag { ..self, at, is_tap: @is_tap and at.distance_to(@start) < tap_range }
 }
 
 pub fn Drag.aim(self, parcel: Parcel) -> Aim {
+  is_wobble = @is_tap and @grasp is :carry(_)
   is_unmoved = @at == @start and (@is_tap or @hint is none)
-  if is_unmoved and parcel.slots[@slot] is some(wedge) { return :against(wedge) }
+  if (is_wobble or is_unmoved) and parcel.slots[@slot] is some(wedge) { return :against(wedge) }
   match @grasp {
     :carry(to_tip) => @carried(parcel, to_tip)
     :turn(wedge) => {
@@ -93,7 +95,7 @@ pub fn Drag.aim(self, parcel: Parcel) -> Aim {
 fn Drag.carried(self, parcel: Parcel, to_tip: Vector) -> Aim {
   tip = @at + to_tip * max(0.0, 1.0 - @at.distance_to(@start) / drift_distance)
   if @hint is some(hint) and distance_to_hint(parcel, hint, tip) < hint_range {
-    return :against(if @is_tap and parcel.slots[@slot] is some(wedge) { wedge } else { hint })
+    return :against(hint)
   }
 
   if parcel.cat.depth_of(tip) > -snap_range {
@@ -138,6 +140,11 @@ pub fn Drag.dropped(self, parcel: Parcel) -> Parcel {
   claim if @at == @start
       and (@is_tap or @hint is none)
       and parcel.slots.get(@slot) is some(some(_)) {
+    result.slots == parcel.slots
+  }
+
+  // Nor does a finger that wobbles on a placed wedge.
+  claim if @is_tap and @grasp is :carry(_) and parcel.slots.get(@slot) is some(some(_)) {
     result.slots == parcel.slots
   }
 

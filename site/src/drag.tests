@@ -27,12 +27,9 @@ test "a finger that wobbles as it taps a wedge doesn't lose it to a hint, but a 
       wedge = Wedge { spot: order.cat.spot_after(hint.spot, steps) }.turned(rng.between(-30, 30))
       if parcel.put(0, wedge) is not none { continue }
       resting = wedge.stance(order.cat)
-      wobble = vector.heading(360.0 * rng.float()) * (6.0 * rng.float())
+      wobble = vector.heading(360.0 * rng.float()) * (7.99 * rng.float())
       tap = nudge(parcel, hint, wobble)
-      expect tap.dropped(parcel).slots[0]?.tilt == wedge.tilt
-
-      // The nearest spot to where the tip is carried is no further from there than its own was.
-      expect tap.stance(parcel).tip.distance_to(resting.tip + wobble) < wobble.length() + 1.5
+      expect tap.dropped(parcel).slots == parcel.slots and tap.stance(parcel) == resting
 
       to_hint = hint.stance(order.cat).behind(36) - resting.behind(36)
       if to_hint.length() > 10.0 {
@@ -40,4 +37,15 @@ test "a finger that wobbles as it taps a wedge doesn't lose it to a hint, but a 
       }
     }
   }
+}
+
+test "a press becomes a drag at exactly 8 units, but the knob turns before that" {
+  var parcel = Parcel(Cat(:sitting), 1)
+  spot = parcel.cat.nearest_spot(Vector { x: -99.0, y: 210.0 })
+  expect parcel.put(0, Wedge { spot }) is none
+  (y, to_x, tip_x, tilt) =
+    each((246.0, -91.01, -99.0, 0), (246.0, -91.0, -90.0, 0), (298.0, -94.0, -99.0, -3))
+  held = begin(parcel, 0, Vector { x: -99.0, y }) else panic("it missed")
+  wedge = held.moved(Vector { x: to_x, y }).dropped(parcel).slots[0] else panic("it's in the tray")
+  expect wedge.stance(parcel.cat).tip.x == tip_x and wedge.tilt == tilt
 }
