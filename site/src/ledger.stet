@@ -6,17 +6,19 @@ import ./planner { fewest_wedges }
 
 pub const fee = 20
 pub const wedge_price = 3
+pub const hint_price = 1
 pub const tip = 4
 
-pub data Bill { wedges: Size, is_firm: Bool }
+pub data Bill { wedges: Size, is_firm: Bool, hints: Size = 0 }
 pub Bill is Json
 
-pub fn Bill.new(parcel: Parcel, firm_grip: Int) -> Bill {
+pub fn Bill.new(parcel: Parcel, firm_grip: Int, hints: Size = 0) -> Bill {
   // Every wedge in the box is paid for, and none that's in the tray.
   claim result.wedges == parcel.dealt - parcel.left()
   claim result.is_firm == (grip(parcel.pushes()) >= firm_grip)
+  claim result.hints == hints
 
-  Bill { wedges: parcel.placed().size, is_firm: grip(parcel.pushes()) >= firm_grip }
+  Bill { wedges: parcel.placed().size, is_firm: grip(parcel.pushes()) >= firm_grip, hints }
 }
 
 pub fn Bill.foam_cost(self) -> Int { wedge_price * @wedges }
@@ -25,10 +27,28 @@ pub fn Bill.earned_tip(self) -> Int {
   if @is_firm { tip } else { 0 }
 }
 
-pub fn Bill.profit(self) -> Int {
+fn Bill.before_hints(self) -> Int {
   claim result == 20 - 3 * @wedges + if @is_firm { 4 } else { 0 }
 
   fee - @foam_cost() + @earned_tip()
+}
+
+// Hints take no more than the rest of the bill leaves.
+pub fn Bill.hint_cost(self) -> Int {
+  claim 0 <= result <= @hints
+  claim result == @hints or result == max(@before_hints(), 0)
+
+  min(hint_price * @hints, max(@before_hints(), 0))
+}
+
+pub fn Bill.profit(self) -> Int {
+  // The bill's lines add up to what the player keeps.
+  claim result == fee - @foam_cost() - @hint_cost() + @earned_tip()
+
+  // However many hints they take, they never pay to ship a box of up to six wedges.
+  claim if @wedges <= 6 { result >= 0 }
+
+  @before_hints() - @hint_cost()
 }
 
 pub fn Bill.is_thrifty(self) -> Bool { @wedges <= fewest_wedges }
@@ -42,51 +62,56 @@ pub fn Bill.stars(self) -> Int {
   1 + [@is_thrifty(), @is_firm].count(is_met => is_met)
 }
 
-spec fn improves(bill: Bill, earlier: Bill) -> Bool {
-  bill != earlier and bill.profit() >= earlier.profit() and bill.stars() >= earlier.stars()
-}
-
-// The best bill for each order that has been shipped, by the order's number.
-pub type Ledger { pub readonly best: Map<Int, Bill> = Map() }
+// Each shipped order's bill with the most stars, by the order's number. Hints can make that one pay
+// less than an earlier one did, so the best paid is kept too. A ledger from before they had a price
+// has only `best`.
+pub type Ledger { pub readonly best: Map<Int, Bill> = Map(), best_paid: Map<Int, Bill> = Map() }
 pub Ledger is Json
 
 pub fn Ledger.new() -> Ledger { Ledger {} }
 
-pub fn Ledger.ship(edit self, number: Int, parcel: Parcel, firm_grip: Int) {
+// These are none until the order has been shipped.
+pub fn Ledger.stars(self, number: Int) -> Int? { @best.get(number)?.stars() }
+pub fn Ledger.earned(self, number: Int) -> Int? { @paid_bill(number)?.profit() }
+
+fn Ledger.paid_bill(self, number: Int) -> Bill? {
+  starred = try @best.get(number)
+  @best_paid.get(number) else starred
+}
+
+pub fn Ledger.ship(edit self, number: Int, parcel: Parcel, firm_grip: Int, hints: Size) {
   claim if parcel.passes() { @best.has(number) } else { identical(self, old self) }
   claim every shipped, _ in @best { shipped == number or (old @best).has(shipped) }
 
-  // This order gets this parcel's bill, unless that's no better. No other order changes.
-  spec offered = Bill(parcel, firm_grip)
+  // This order gets this parcel's stars unless it had more, and its money unless it had more.
+  spec offered = Bill(parcel, firm_grip, hints: hints)
   claim if parcel.passes() {
-    if (old @best).get(number) is some(before) and not improves(offered, before) {
-      @best.get(number) == before
-    } else {
-      @best.get(number) == offered
-    }
+    @stars(number) == max(offered.stars(), old @stars(number) else 0)
+      and @earned(number) == max(offered.profit(), old @earned(number) else offered.profit())
   }
 
+  // No other order changes.
   claim every other: Int {
-    other == number or @best.get(other) == (old @best).get(other)
+    other == number
+      or (@best.get(other) == (old @best).get(other) and @earned(other) == (old self).earned(other))
   }
 
   // Packing a cat again never costs the player the money or the stars that they'd earned.
   claim every shipped, before in old @best {
     @best.get(shipped) is some(after)
-      and after.profit() >= before.profit()
       and after.stars() >= before.stars()
+      and (@earned(shipped), (old self).earned(shipped)) is (some(now), some(earlier))
+      and now >= earlier
   }
 
   if not parcel.passes() { return }
-  bill = Bill(parcel, firm_grip)
-  if @best.get(number) is some(earlier) {
-    if earlier.profit() >= bill.profit() or earlier.stars() > bill.stars() { return }
-  }
-
-  @best[number] = bill
+  bill = Bill(parcel, firm_grip, hints: hints)
+  (paid, starred) = (@paid_bill(number) else bill, @best.get(number) else bill)
+  @best_paid[number] = if bill.profit() > paid.profit() { bill } else { paid }
+  @best[number] = if bill.stars() > starred.stars() { bill } else { starred }
 }
 
-pub fn Ledger.takings(self) -> Int { @best.values().sum(bill => bill.profit()) }
+pub fn Ledger.takings(self) -> Int { @best.keys().filter_map(number => @earned(number)).sum() }
 
 pub fn Ledger.first_unshipped(self) -> Int {
   claim result >= 1 and not @best.has(result)

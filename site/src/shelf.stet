@@ -46,7 +46,7 @@ pub view Shelf() {
 view Niche(number: Number) {
   live name = orders.terms_of(number).name
   live is_current = number == shop.order.number
-  live stars = shop.books.best.get(number)?.stars() else 0
+  live stars = shop.books.stars(number) else 0
 
   <button
     class="plain niche"

@@ -59,5 +59,5 @@ pub fn ship() {
 
 pub fn record_shipment() {
   (number, parcel, firm_grip) = (@order.number, bench.packing, @order.terms.firm_grip)
-  @saved.change(it => it.ship(number, parcel, firm_grip))
+  @saved.change(it => it.ship(number, parcel, firm_grip, 0))
 }
