@@ -137,7 +137,8 @@ pub fn remove() {
   make_move(it => it.take_back(slot))
 }
 
-pub fn show_hint(order: Order) {
+// Returns whether there's a hint to pay for.
+pub fn show_hint(order: Order) -> Bool {
   claim Storage.set never called
 
   @shipment.ask(order)

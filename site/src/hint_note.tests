@@ -56,7 +56,7 @@ test "only the marked wedge snaps to the dashed one, and an abandoned drag leave
   player.drag(tab, (-22, -212), (56, -12))
   expect drawn(tab, "#wedge-3") == dashed and offers_no_move(tab)
   tab.click("Ship her")
-  expect tab.has_text(css(".advice"), "You made $12.") and tab.count(css(".label .earned")) == 3
+  expect tab.has_text(css(".advice"), "You made $11.") and tab.count(css(".label .earned")) == 3
 }
 
 test "a hint adds the fourth wedge, by keys alone" {
@@ -72,7 +72,7 @@ test "a hint adds the fourth wedge, by keys alone" {
     and words(tab).ends_with("a grip of 19.")
   tab.press("d")
   expect tally(tab) == "4 + 2" and shown_grip(tab) == 19
-  expect tab.texts(css(".charge:last-child dd")) == ["$12"]
+  expect tab.texts(css(".charge:last-child dd")) == ["$11"]
 }
 
 test "a hint puts back a fifth wedge, and outlasts a click and a refused drop, but not Undo" {
@@ -143,7 +143,7 @@ test "hints lead to three stars from an empty box, and from a full one" {
   expect do_every_hint(tab) <= 3 and tab.count(css(".met")) == 3
 }
 
-test "a hint is for this tab's box and saves nothing, but doing it is saved" {
+test "a hint is for this tab's box and saves no wedge, but doing it is saved" {
   set_time_limit(120s)
   first = open_tab("/")
   pack_sitting_cat_weakly(first)

@@ -1,6 +1,6 @@
 // Plays the page as a person would, and reads back what it draws.
 import json
-import test_tabs { BrowserTab, css, open_blank_tab }
+import test_tabs { BrowserTab, css, open_blank_tab, wait }
 import ./foam { Stance }
 import ./vector { Vector }
 
@@ -18,6 +18,21 @@ pub fn drag(tab: BrowserTab, from: (F64, F64), to: (F64, F64)) {
 }
 
 pub fn click_at(tab: BrowserTab, x: F64, y: F64) { drag(tab, (x, y), (x, y)) }
+
+pub fn choose(tab: BrowserTab, number: Int) {
+  tab.click(css(".niche[aria-label^='Order {number},']"))
+  wait(500ms)
+}
+
+pub fn ship(tab: BrowserTab) {
+  tab.click("Ship her")
+  wait(1.3s)
+}
+
+pub fn earned(tab: BrowserTab) -> Text { tab.texts(css(".takings")).join("") }
+
+// The amounts on the bill, from the fee down to what's kept.
+pub fn charges(tab: BrowserTab) -> Text { tab.texts(css(".charge dd")).join(" ") }
 
 // The numbers of wedges that the tray says are placed and left.
 pub fn tally(tab: BrowserTab) -> Text { tab.texts(css(".tally")).join(" + ") }

@@ -81,5 +81,5 @@ test "repacking an earlier cat raises her own stars, and no other order's" {
     expect tab.is_enabled("Order {niche} stars")
   }
 
-  expect tab.texts(css(".takings")) == ["Earned $28"]
+  expect tab.texts(css(".takings")) == ["Earned $24"]
 }

@@ -82,12 +82,16 @@ pub fn Shipment.end_drag(edit self, held: Drag) {
 
 pub fn Shipment.clear(edit self) { @settle(@settled.emptied()) }
 
-pub fn Shipment.ask(edit self, order: Order) {
+// Returns whether there's a hint to pay for, which is a new one that offers a move.
+pub fn Shipment.ask(edit self, order: Order) -> Bool {
+  claim result == (old @hint is none and @hint is some(:make(_)))
   claim identical(self, Shipment { ..old self, hint: @hint })
   claim (@hint is none) == @is_sealed
   claim if old @hint is not none { @hint == old @hint }
 
-  if not @is_sealed and @hint is none { @hint = Hint(@settled, order) }
+  if @is_sealed or @hint is not none { return false }
+  @hint = Hint(@settled, order)
+  @hint is some(:make(_))
 }
 
 pub fn Shipment.follow_hint(edit self) {

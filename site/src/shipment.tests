@@ -27,23 +27,24 @@ test "a hint lasts until the packing changes or the box is sealed, and a sealed 
   order = Order(1)
   var shipment = Shipment(Parcel(order.cat, 4))
   for placed in 1..=4 {
-    shipment.ask(order)
+    expect shipment.ask(order)
     shipment.step_forward()
     expect not shipment.seal() and shipment.put(0, Wedge { spot: 10 }) == :fragile(:ear)
+    expect not shipment.ask(order)
     shipment.follow_hint()
     expect shipment.settled.left() == 4 - placed and shipment.hint is none
   }
 
-  shipment.ask(order)
+  expect not shipment.ask(order)
   shipment.follow_hint()
   expect shipment.hint == :has_three_stars
   shipment.step_back()
   expect shipment.hint is none and shipment.settled.left() == 1
-  shipment.ask(order)
+  expect shipment.ask(order)
   shipment.step_forward()
   expect shipment.hint is none
-  shipment.ask(order)
+  expect not shipment.ask(order)
   expect shipment.seal() and shipment.hint is none
-  shipment.ask(order)
+  expect not shipment.ask(order)
   expect shipment.hint is none
 }

@@ -1,18 +1,24 @@
 // The order that's on the bench, and those that have been shipped.
+import page
 import storage
 import ./bench
 import ./grip
+import ./hint_meter { Meter }
 import ./ledger { Bill, Ledger }
 import ./orders { Number, Order }
 import ./weak_way { weak_way }
 
 live saved = storage.slot("ledger", Ledger())
+live other_tabs = storage.watch(hint_meter.key_prefix, on.outside_change: count_hints())
+
+var meter = Meter(page.uuid())
+var hints: Size = 0
 
 pub var order = Order(1)
 
 pub live books = @saved.value
 pub live firmness = grip.grip(bench.packing.pushes())
-pub live bill = Bill(bench.packing, @order.terms.firm_grip)
+pub live bill = Bill(bench.packing, @order.terms.firm_grip, hints: @hints)
 
 pub live weak_glide = if bench.is_sealed {
   none
@@ -33,7 +39,10 @@ fn take_order(number: Number) {
 
   @order = Order(number)
   bench.start(@order)
+  count_hints()
 }
+
+fn count_hints() { @hints = @meter.count(@order.number) }
 
 // The box that's on the bench slides away first. Choosing its own order keeps it, or calls it back.
 pub action change_order(number: Number) {
@@ -46,7 +55,8 @@ pub action change_order(number: Number) {
 }
 
 pub fn ask_for_hint() {
-  bench.show_hint(@order)
+  if bench.show_hint(@order) { @meter.charge(@order.number) }
+  count_hints()
   Window.scroll_into_view("hint-note")
 }
 
@@ -58,6 +68,7 @@ pub fn ship() {
 }
 
 pub fn record_shipment() {
-  (number, parcel, firm_grip) = (@order.number, bench.packing, @order.terms.firm_grip)
-  @saved.change(it => it.ship(number, parcel, firm_grip, 0))
+  (number, parcel, firm_grip, charged) =
+    (@order.number, bench.packing, @order.terms.firm_grip, @hints)
+  @saved.change(it => it.ship(number, parcel, firm_grip, charged))
 }

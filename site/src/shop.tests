@@ -1,9 +1,7 @@
-import test_tabs { BrowserTab, css, open_tab, wait }
-import ./player { click_at, pack_sitting_cat, tally }
+import test_tabs { css, open_tab, wait }
+import ./player { charges, click_at, pack_sitting_cat, tally }
 
 with test_tabs
-
-fn charges(tab: BrowserTab) -> Text { tab.texts(css(".charge dd")).join(" ") }
 
 test "a loose cat isn't shipped, however many wedges she has" {
   tab = open_tab("/")
@@ -17,14 +15,14 @@ test "a loose cat isn't shipped, however many wedges she has" {
 
 test "the bill charges for each wedge, and adds the tip once the grip is firm" {
   tab = open_tab("/")
-  expect charges(tab) == "$20 $0 $0 —"
+  expect charges(tab) == "$20 $0 $0 $0 —"
   click_at(tab, -100, 215)
-  expect charges(tab) == "$20 −$3 $0 —" and tab.is_visible("1 wedge at $3")
+  expect charges(tab) == "$20 −$3 $0 $0 —" and tab.is_visible("1 wedge at $3")
   expect tab.texts(css(".grip h3")) == ["Grip 0 15 earns a $4 tip"]
   pack_sitting_cat(tab)
-  expect charges(tab) == "$20 −$12 $4 $12"
+  expect charges(tab) == "$20 −$12 $0 $4 $12"
   player.carry(tab, (-100, 250), (-290, -250))
-  expect charges(tab) == "$20 −$9 $0 —"
+  expect charges(tab) == "$20 −$9 $0 $0 —"
 }
 
 test "the slip shows which stars she'd earn, and a narrow hold gets no tip" {
@@ -40,7 +38,7 @@ test "the slip shows which stars she'd earn, and a narrow hold gets no tip" {
   expect tab.attribute(css(".filled"), "style") == "width: 10%;"
   expect tab.attribute(css(".goal"), "style") == "left: 30%;"
   expect tab.texts(css(".met .aim")) == ["Held still", "Four wedges"]
-  expect charges(tab) == "$20 −$12 $0 $8"
+  expect charges(tab) == "$20 −$12 $0 $0 $8"
   tab.click("Ship her")
   expect tab.texts(css(".advice"))
     == ["You made $8. A grip of 15 would earn a tip and another star."]

@@ -125,6 +125,9 @@ view Charges() {
     <Charge amount={-@bill.foam_cost()}>
       "{@bill.wedges.with_noun("wedge", "wedges")} at ${ledger.wedge_price}"
     </Charge>
+    <Charge amount={-@bill.hint_cost()}>
+      "{@bill.hints.with_noun("hint", "hints")} at ${ledger.hint_price}"
+    </Charge>
     <Charge amount={@bill.earned_tip()}>"Tip"</Charge>
     <Charge amount={@kept}>"You keep"</Charge>
   </dl>

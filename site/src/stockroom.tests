@@ -2,27 +2,17 @@ import random
 import test_tabs { BrowserTab, becomes_true, css, open_tab, role, wait }
 import ./cat { Cat }
 import ./foam { Stance }
-import ./player { box_of, click_at, drawn, open_at_order, pack_sitting_cat, tally }
+import ./player {
+  box_of, choose, click_at, drawn, earned, open_at_order, pack_sitting_cat, ship, tally,
+}
 import ./vector { Vector }
 
 with test_tabs
-
-fn choose(tab: BrowserTab, number: Int) {
-  tab.click(css(".niche[aria-label^='Order {number},']"))
-  wait(500ms)
-}
-
-fn ship(tab: BrowserTab) {
-  tab.click("Ship her")
-  wait(1.3s)
-}
 
 fn take_next_cat(tab: BrowserTab) {
   tab.press_in("Next cat", "enter")
   wait(500ms)
 }
-
-fn earned(tab: BrowserTab) -> Text { tab.texts(css(".takings")).join("") }
 
 fn has_grip_of_15(tab: BrowserTab) -> Bool {
   tab.texts(css(".grip h3")) == ["Grip 15 15 earns a $4 tip"]
@@ -54,7 +44,7 @@ test "a box that holds her earns nothing by being kept, and can be shipped after
   tab.reload()
   expect tab.is_visible("Order 1, to Portland") and tab.count(css(".label")) == 0
   expect tab.is_visible("She's held.") and has_grip_of_15(tab)
-  expect tab.texts(css(".charge dd")) == ["$20", "−$12", "$4", "$12"]
+  expect tab.texts(css(".charge dd")) == ["$20", "−$12", "$0", "$4", "$12"]
   expect earned(tab) == "Earned $0" and tab.is_disabled("Order 2, Biscuit, 0 stars")
   ship(tab)
   expect earned(tab) == "Earned $12" and tab.is_enabled("Order 1, Duchess, 3 stars")
