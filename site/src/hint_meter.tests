@@ -1,4 +1,5 @@
-import test_tabs { BrowserTab, css, open_tab, wait }
+import random
+import test_tabs { BrowserTab, css, open_blank_tab, open_tab, wait }
 import ./player { charges, choose, click_at, earned, pack_sitting_cat_weakly, ship, tally }
 
 with test_tabs
@@ -129,4 +130,142 @@ test "hints from two tabs all count" {
   for tab in [first, second, third] {
     expect hints(tab) == "2 hints at $1" and charges(tab) == "$20 −$12 −$2 $0 $6"
   }
+}
+
+const weak_four: List<(Int, Int)> = [(427, 0), (397, 0), (531, 0), (153, 0)]
+
+// Opens the page on Duchess, with the weak four already in her box.
+fn open_weak_four() -> BrowserTab {
+  tab = open_blank_tab()
+  tab.store(:local, "box/1", player.box_of(weak_four))
+  tab.visit("/")
+  tab
+}
+
+test "a sealed box keeps the bill that was paid, until she's repacked" {
+  set_time_limit(120s)
+  (first, second) = (open_weak_four(), open_tab("/"))
+  second.press("h")
+  ship(first)
+  for key in ["d", "ctrl+z", "h"] { second.press(key) }
+
+  expect hints(second) == "2 hints at $1"
+  expect charges(first) == "$20 −$12 −$1 $0 $7" and first.has_text(css(".advice"), "You made $7.")
+  expect earned(first) == "Earned $7"
+  first.press_in("Repack her", "enter")
+  expect charges(first) == "$20 −$12 −$2 $0 $6" and earned(first) == "Earned $7"
+}
+
+test "shipping pays for hints that this tab hadn't heard of" {
+  tab = open_weak_four()
+  tab.store(:local, "hints/1/other", "3", is_heard: false)
+  expect hints(tab) == "0 hints at $1"
+  ship(tab)
+  expect tab.has_text(css(".advice"), "You made $5.") and earned(tab) == "Earned $5"
+}
+
+// The page saved this, before hints had a price, once Duchess and Biscuit had shipped.
+const saved_before_prices: List<(Text, Text)> = [
+  (
+    "box/1",
+    `{"slots":[{"spot":427,"tilt":0},{"spot":397,"tilt":0},`
+      + `{"spot":531,"tilt":0},{"spot":153,"tilt":0},null,null]}`,
+  ),
+  (
+    "box/2",
+    `{"slots":[{"spot":44,"tilt":0},{"spot":190,"tilt":15},`
+      + `{"spot":319,"tilt":10},{"spot":126,"tilt":-27},null,null]}`,
+  ),
+  ("ledger", `{"best":[[1,{"wedges":4,"is_firm":false}],[2,{"wedges":4,"is_firm":true}]]}`),
+]
+
+test "what was saved before hints had a price opens as it did, with none charged" {
+  tab = open_blank_tab()
+  for (key, text) in saved_before_prices { tab.store(:local, key, text) }
+
+  tab.visit("/")
+  expect tab.is_enabled("Order 1, Duchess, 2 stars") and tab.is_enabled("Order 2, Biscuit, 3 stars")
+  expect earned(tab) == "Earned $20"
+  choose(tab, 1)
+  expect tally(tab) == "4 + 2" and player.is_wedge_at(tab, 0, -51, 210)
+  expect hints(tab) == "0 hints at $1" and charges(tab) == "$20 −$12 $0 $0 $8"
+}
+
+test "a count that can't be read is zero, and spoils neither the box nor another count" {
+  set_time_limit(120s)
+  tab = open_weak_four()
+  tab.store(:local, "hints/1/sound", "2")
+  tab.store(:local, "hints/10/sound", "7")
+  for i, text in ["", "smashed", "-1", "1.5", "null", "9223372036854775807", "9".repeat(30)] {
+    tab.store(:local, "hints/1/spoiled-{i}", text)
+  }
+
+  tab.reload()
+  expect tally(tab) == "4 + 2" and hints(tab) == "2 hints at $1"
+  tab.press("h")
+  tab.reload()
+  expect hints(tab) == "3 hints at $1"
+}
+
+test "with the storage full, hints are given and charged, and are saved with a later one" {
+  set_time_limit(120s)
+  tab = player.open_at_order(2)
+  tab.set_storage_full(true)
+  for key in ["h", "d", "h"] { tab.press(key) }
+
+  expect tally(tab) == "1 + 5" and tab.is_visible("Do it") and hints(tab) == "2 hints at $1"
+  choose(tab, 1)
+  expect hints(tab) == "0 hints at $1"
+  choose(tab, 2)
+  expect hints(tab) == "2 hints at $1"
+  tab.set_storage_full(false)
+  tab.press("h")
+  expect hints(tab) == "3 hints at $1"
+  tab.reload()
+  expect hints(tab) == "3 hints at $1"
+}
+
+test "a hint that's asked for as the box slides away is charged to that box's order" {
+  tab = player.open_at_order(2)
+  tab.click("Order 1, Duchess, 2 stars")
+  tab.press("h")
+  wait(500ms)
+  expect tab.is_visible("Order 1, to Portland") and hints(tab) == "0 hints at $1"
+  choose(tab, 2)
+  expect hints(tab) == "1 hint at $1"
+}
+
+test "whatever two tabs do, each hint that appears is counted once, on its own order" {
+  set_time_limit(120s)
+  tabs = [player.open_at_order(2), open_tab("/")]
+  for tab in tabs { tab.set_frame_rate(4) }
+
+  var rng = random.new(1), on_bench = [2, 2], given = [0, 0, 0]
+  for _ in 0..40 {
+    who = rng.below(2)
+    tab = tabs[who]
+    match rng.below(8) {
+      0 => {
+        tab.reload()
+        on_bench[who] = 2
+      }
+      1 | 2 => {
+        on_bench[who] = 3 - on_bench[who]
+        choose(tab, on_bench[who])
+      }
+      3 => tab.press("d")
+      4 => tab.press("ctrl+z")
+      else => {
+        was_showing = tab.is_visible("Do it")
+        tab.press("h")
+        if tab.is_visible("Do it") and not was_showing { given[on_bench[who]] += 1 }
+      }
+    }
+
+    for i in 0..2 {
+      expect hints(tabs[i]) == "{given[on_bench[i]].with_noun("hint", "hints")} at $1"
+    }
+  }
+
+  expect given[1] > 1 and given[2] > 1
 }

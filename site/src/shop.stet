@@ -14,11 +14,15 @@ live other_tabs = storage.watch(hint_meter.key_prefix, on.outside_change: count_
 var meter = Meter(page.uuid())
 var hints: Size = 0
 
+// A sealed box's bill stays as it was paid, even if another tab goes on to take a hint.
+var paid_hints: Size = 0
+live billed_hints = if bench.is_sealed { @paid_hints } else { @hints }
+
 pub var order = Order(1)
 
 pub live books = @saved.value
 pub live firmness = grip.grip(bench.packing.pushes())
-pub live bill = Bill(bench.packing, @order.terms.firm_grip, hints: @hints)
+pub live bill = Bill(bench.packing, @order.terms.firm_grip, hints: @billed_hints)
 
 pub live weak_glide = if bench.is_sealed {
   none
@@ -68,7 +72,10 @@ pub fn ship() {
 }
 
 pub fn record_shipment() {
+  // This tab may not have heard of another's latest hint.
+  count_hints()
+  @paid_hints = @hints
   (number, parcel, firm_grip, charged) =
-    (@order.number, bench.packing, @order.terms.firm_grip, @hints)
+    (@order.number, bench.packing, @order.terms.firm_grip, @paid_hints)
   @saved.change(it => it.ship(number, parcel, firm_grip, charged))
 }
