@@ -28,6 +28,14 @@ test "the keys do nothing behind the help" {
   expect player.tally(tab) == "1 + 5"
 }
 
+test "the bulb and the help give a hint's price, and the help says when it's paid" {
+  tab = open_tab("/")
+  expect tab.attribute("Show a hint for $1", "data-tip") == "Show a hint for $1"
+  tab.click("How to play")
+  expect tab.has_text(css(".help"), "Ask the bulb for a hint, for $1.")
+  expect tab.has_text(css(".help"), "Wedges and hints are paid for when she ships.")
+}
+
 test "the help lists every tool that has a key, however narrow the window is" {
   tab = open_tab("/")
   tab.click("How to play")

@@ -24,8 +24,8 @@ view Help(on.close) {
     <ul>
       <li>
         <strong>"Drag wedges against her, "</strong>
-        "or tap her outline. Anything gold is too fragile to touch. Each wedge costs "
-        "${ledger.wedge_price}, which you get back if you pull it off."
+        "or tap her outline. Anything gold is too fragile to touch. Each wedge that you leave in "
+        "the box costs ${ledger.wedge_price}. Wedges and hints are paid for when she ships."
       </li>
       <li>
         <strong>"A wedge pushes only the way it points. "</strong>
@@ -47,9 +47,10 @@ view Help(on.close) {
         "and a cross in a diamond shows what she'd turn about. Aim a wedge more squarely against them."
       </li>
       <li>
-        <strong>"Ask the bulb for a free hint. "</strong>
+        <strong>"Ask the bulb for a hint, for ${ledger.hint_price}. "</strong>
         "It gives one move for your box, and six at most will earn three stars. Press “Do it”, or "
-        "carry the wedge in the ring to the dashed one. She may come loose on the way."
+        "carry the wedge in the ring to the dashed one. She may come loose on the way. "
+        "A hint is charged whether or not you follow it, but never costs a star."
       </li>
     </ul>
     <shortcuts.Sheet commands={tools.commands(Tool.all)}/>

@@ -18,7 +18,7 @@ test "a hint turns one wedge of the weak four, and doing it is one ordinary move
   set_time_limit(120s)
   tab = open_tab("/")
   pack_sitting_cat_weakly(tab)
-  for _ in 0..2 { tab.click("Show a hint") }
+  for _ in 0..2 { tab.click("Show a hint for $1") }
 
   dashed = drawn(tab, ".hint")
   turn = vector.rounded(drawn(tab, "#wedge-0").angle - dashed.angle)
@@ -201,7 +201,7 @@ test "on any phone, the words, the button and both wedges are on the screen at o
     tab.resize(width, height)
     tab.reload()
     wait(500ms)
-    tab.click("Show a hint")
+    tab.click("Show a hint for $1")
     expect not tab.overflows_horizontally(css("html"))
       and not tab.overflows_horizontally(css("#hint-note"))
     for part in ["#hint-note p", "#hint-note button", ".marked .foam", ".hint"] {

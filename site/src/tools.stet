@@ -2,28 +2,29 @@
 import icons { Icon }
 import widgets/shortcuts { Command, Keys }
 import ./bench
+import ./ledger
 import ./shop
 
 const spots_per_step = 3
 const degrees_per_step = 5
 
-pub table Tool | label: Str                         | keys: Keys {
-  add          | "Add a wedge"                      | "n"
-  move_back    | "Move counterclockwise around her" | "left"
-  move_on      | "Move clockwise around her"        | "right"
-  turn_back    | "Turn the wedge counterclockwise"  | "up"
-  turn_on      | "Turn the wedge clockwise"         | "down"
-  nudge_back   | "Move a little counterclockwise"   | "shift+left"
-  nudge_on     | "Move a little clockwise"          | "shift+right"
-  tweak_back   | "Turn a little counterclockwise"   | "shift+up"
-  tweak_on     | "Turn a little clockwise"          | "shift+down"
-  remove       | "Put the wedge back"               | "backspace"
-  undo         | "Undo"                             | "mod+z"
-  redo         | "Redo"                             | "mod+shift+z"
-  clear        | "Put every wedge back"             | ""
-  hint         | "Show a hint"                      | "h"
-  follow       | "Do what the hint says"            | "d"
-  let_go       | "Let go of the wedge"              | "escape"
+pub table Tool | label: Str                             | keys: Keys {
+  add          | "Add a wedge"                          | "n"
+  move_back    | "Move counterclockwise around her"     | "left"
+  move_on      | "Move clockwise around her"            | "right"
+  turn_back    | "Turn the wedge counterclockwise"      | "up"
+  turn_on      | "Turn the wedge clockwise"             | "down"
+  nudge_back   | "Move a little counterclockwise"       | "shift+left"
+  nudge_on     | "Move a little clockwise"              | "shift+right"
+  tweak_back   | "Turn a little counterclockwise"       | "shift+up"
+  tweak_on     | "Turn a little clockwise"              | "shift+down"
+  remove       | "Put the wedge back"                   | "backspace"
+  undo         | "Undo"                                 | "mod+z"
+  redo         | "Redo"                                 | "mod+shift+z"
+  clear        | "Put every wedge back"                 | ""
+  hint         | "Show a hint for ${ledger.hint_price}" | "h"
+  follow       | "Do what the hint says"                | "d"
+  let_go       | "Let go of the wedge"                  | "escape"
 }
 
 var listener = shortcuts.Listener()

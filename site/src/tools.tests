@@ -76,7 +76,7 @@ test "following the hints earns three stars" {
   tab = player.open_at_order(number)
   for slot in 0..4 { _ = player.follow_hint(tab, slot) }
 
-  tab.click("Show a hint")
+  tab.click("Show a hint for $1")
   expect tally(tab) == "4 + {dealt - 4}" and tab.is_visible("This box already earns three stars.")
   tab.click("Ship her")
   expect tab.count(css(".label .earned")) == 3

@@ -38,7 +38,7 @@ test "the weak way follows a drag and Undo, and is hidden while the box is seale
   tab.click("Ship her")
   wait(1.3s)
   expect tab.has_text(css(".advice"), "You made $8.") and tab.count(css(".label .earned")) == 2
-  expect not shows_weak_way(tab) and tab.is_disabled("Show a hint")
+  expect not shows_weak_way(tab) and tab.is_disabled("Show a hint for $1")
   tab.press_in("Repack her", "enter")
   expect shows_weak_way(tab) and tab.is_visible(twist)
 }
