@@ -2,6 +2,7 @@ import widgets/tooltips
 import ./bench
 import ./board { Board }
 import ./help { HelpButton }
+import ./hint_meter { Meter }
 import ./hint_note { HintNote }
 import ./shelf { Shelf }
 import ./shop
@@ -18,6 +19,10 @@ claim before shop.record_shipment() { bench.seal returned true }
 // Only a move saves a box, and only opening an order reads one.
 claim never uses stockroom.keep except [bench.make_move]
 claim never uses stockroom.fetch except [bench.start]
+
+// Only asking gives a hint, or charges for one.
+claim never uses bench.show_hint except [shop.ask_for_hint]
+claim never uses Meter.charge except [shop.ask_for_hint]
 
 view Page() {
   <main class="light" on.keydown={tools.press_key(event)}>

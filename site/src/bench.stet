@@ -140,6 +140,7 @@ pub fn remove() {
 // Returns whether there's a hint to pay for.
 pub fn show_hint(order: Order) -> Bool {
   claim Storage.set never called
+  claim Shipment.ask.calls.size == 1 and result == (Shipment.ask returned true)
 
   @shipment.ask(order)
 }

@@ -43,6 +43,9 @@ pub fn pose_of(number: Number) -> Pose { Pose.all[(number - 1) % Pose.all.size] 
 fn is_antique(number: Number) -> Bool { number > Pose.all.size }
 
 pub fn terms_of(number: Number) -> Terms {
+  // The fee covers every wedge that's dealt.
+  claim result.dealt <= 6
+
   if not is_antique(number) { return first_terms(pose_of(number)) }
   (name, city) = (names[number % names.size], cities[number % cities.size])
   terms(name, city, 5, 25, "She's an antique. Keep off her mended cracks.")

@@ -59,6 +59,12 @@ pub action change_order(number: Number) {
 }
 
 pub fn ask_for_hint() {
+  // A hint that's to be paid for is charged once, to the order that it was given for.
+  claim Meter.charge.calls.size == if bench.show_hint returned true { 1 } else { 0 }
+  claim before Meter.charge(_, number) {
+    last bench.show_hint(asked) returned true and asked.number == number
+  }
+
   if bench.show_hint(@order) { @meter.charge(@order.number) }
   count_hints()
   Window.scroll_into_view("hint-note")
