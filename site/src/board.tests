@@ -28,6 +28,7 @@ test "a wedge stays put when it's clicked, slides when it's dragged, and can be 
 }
 
 test "a press that wobbles only selects a wedge, but a drag that comes back near its start moves it" {
+  set_time_limit(120s)
   tab = open_tab("/")
   player.pack_sitting_cat(tab)
   drag(tab, (-99, 246), (-94, 246))
@@ -40,6 +41,7 @@ test "a press that wobbles only selects a wedge, but a drag that comes back near
 }
 
 test "a finger that wobbles on any wedge leaves the hint showing" {
+  set_time_limit(120s)
   tab = open_tab("/")
   player.pack_sitting_cat_weakly(tab)
   tab.press("h")

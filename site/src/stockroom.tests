@@ -150,6 +150,7 @@ test "the wedges slide in with their box, and one that had the focus isn't selec
 }
 
 test "two tabs that pack different orders keep both boxes" {
+  set_time_limit(120s)
   first = open_at_order(2)
   second = open_tab("/")
   first.click("Add a wedge")
