@@ -68,6 +68,7 @@ pub proof fn has_own_key(meter: Meter, number: Number, other_meter: Meter, other
   claim not meter.key_of(number).starts_with("box/") and meter.key_of(number) != "ledger"
 
   if meter.key_of(number) returns key and key.starts_with(prefix_of(other)) {
+    // The key names both orders, so they're the same one.
     names_its_order(key, number)
     names_its_order(key, other)
   }
