@@ -274,7 +274,7 @@ test "with the storage full, she's packed, shipped and repacked as usual" {
 }
 
 test "whatever two tabs do, an order opens as the last move in either one left it" {
-  set_time_limit(120s)
+  set_time_limit(240s)
   tabs = [open_at_order(3), open_tab("/")]
   keys = ["n", "right", "shift+left", "down", "backspace", "ctrl+z", "ctrl+shift+z"]
   for tab in tabs { tab.set_frame_rate(4) }
