@@ -6,6 +6,7 @@ import { theFour, withChromium } from "./support/chromium.mjs"
 const shoulder = [-146, -17]
 
 const selected = tab => tab.run(() => document.querySelector(".wedge.selected")?.id ?? null)
+const focused = tab => tab.run(() => document.activeElement.closest(".wedge")?.id ?? null)
 
 async function expectTheFour(tab) {
   assert.deepEqual(await tab.texts(".tally"), ["4", "2"])
@@ -29,6 +30,47 @@ async function backspaceTakesTheWedgeThatWasSelected(tab) {
   await expectTheFour(tab)
 }
 
+// Whatever has been clicked and pressed, the page is as it was left, and Tab selects what it reaches.
+async function leavingChangesNothing(tab) {
+  const page = () => tab.run(() => [...document.querySelectorAll(".wedge, .knob, .verdict")]
+    .map(it => `${it.getAttribute("class")} ${it.getAttribute("aria-label")}`))
+  const click = place => () => tab.clickAt(place)
+  const key = (name, options) => () => tab.press(name, options)
+  const tabTo = options => async () => {
+    await tab.press("Tab", options)
+    const reached = await focused(tab)
+    if (reached) assert.equal(await selected(tab), reached)
+  }
+
+  const steps = [
+    click(shoulder), click([40, 246]), click([-290, -250]), key("n"), key("Escape"), key("Backspace"),
+    tabTo({ shift: false }), tabTo({ shift: true }),
+  ]
+  for (const place of theFour) await tab.clickAt(place)
+  let seed = 1, timesApart = 0
+  for (let count = 0; count < 80; count++) {
+    seed = seed * 48271 % 2147483647
+    await steps[seed % steps.length]()
+    const [before, holder] = [await page(), await focused(tab)]
+    if (holder && holder !== await selected(tab)) timesApart += 1
+    await tab.visitAnotherTab()
+    assert.deepEqual(await page(), before, `after step ${count}`)
+  }
+
+  assert.ok(timesApart >= 10, "a wedge should often have had the focus without being selected")
+}
+
+// That's what happens on coming back by Tab from the address bar, and the wedge hears no blur.
+async function tabSelectsAWedgeThatLostTheFocusWhileAway(tab) {
+  for (const place of [theFour[2], shoulder]) await tab.clickAt(place)
+  await tab.press("Escape")
+  await tab.visitAnotherTab(() => tab.run(() => document.querySelector("[aria-label='How to play']").focus()))
+  await tab.press("Tab")
+  assert.equal(await selected(tab), "wedge-0")
+}
+
 await withChromium(async open => {
+  await leavingChangesNothing(await open())
   await backspaceTakesTheWedgeThatWasSelected(await open())
+  await tabSelectsAWedgeThatLostTheFocusWhileAway(await open())
 })
