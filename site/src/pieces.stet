@@ -2,6 +2,7 @@
 import ./bench
 import ./drag
 import ./foam { Stance, half_width, length }
+import ./focus
 import ./shaker
 import ./svg_text
 import ./vector { Vector }
@@ -43,12 +44,13 @@ fn stance_of(slot: Int) -> Stance {
 }
 
 view Piece(slot: Int, stance: Stance) {
+  live id: HtmlName = "wedge-{slot}"
   live is_in_hand = bench.in_hand?.slot == slot
   live is_marked = bench.hinted_move?.slot == slot
   live whereabouts = wording.whereabouts(bench.packing.cat, bench.packing.slots[slot])
 
   <g
-    id="wedge-{slot}"
+    id={@id}
     class="wedge"
     class.selected={bench.selected == slot and bench.selected_wedge is not none}
     class.marked={@is_marked}
@@ -57,7 +59,7 @@ view Piece(slot: Int, stance: Stance) {
     role="img"
     aria-label="Wedge {slot + 1}, {@whereabouts}{if @is_marked { ", marked" } else { "" }}"
     tabindex={if bench.packing.slots[slot] is none or bench.is_sealed { -1 } else { 0 }}
-    on.focus={bench.select(slot)}
+    on.focus={if focus.is_new_to(@id) { bench.select(slot) }}
   >
     if @is_marked { <circle class="mark" cx="-35" r="41"/> }
     <path class="halo" d={shape}/>
