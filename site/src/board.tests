@@ -1,5 +1,8 @@
 import test_tabs { css, open_tab }
-import ./player { board, carry, click_at, drag, drawn, is_wedge_at, shown_grip, tally }
+import ./player {
+  Hand, board, carry, charges, click_at, drag, drawn, is_wedge_at, selected, shown_grip, stances,
+  tally,
+}
 import ./vector { Vector }
 
 with test_tabs
@@ -134,4 +137,43 @@ test "any wedge from the tray snaps to a hint that adds one, but none from the b
   expect is_wedge_at(tab, 0, -100, 210) and drawn(tab, ".hint") == dashed
   drag(tab, (160, 405), (dashed.tip.x, dashed.tip.y))
   expect drawn(tab, "#wedge-5") == dashed and player.shown_grip(tab) == 19
+}
+
+test "a press on a wedge takes it though another's knob is near, and that knob is on top" {
+  set_time_limit(120s)
+  hand = each(Hand.all)
+  tab = open_tab("/")
+  player.pack_sitting_cat_weakly(tab)
+  click_at(tab, -87, -78)
+  tab.press("h")
+  before = stances(tab)
+  hand.drag(tab, (-146, -17), (-146, -12))
+  expect selected(tab) == "wedge-2" and stances(tab) == before
+  expect tab.is_visible("Do it") and tab.is_visible("1 hint at $1")
+  expect charges(tab) == "$20 −$15 −$1 $4 $8"
+
+  hand.tap(tab, before[4].behind(36).x, before[4].behind(36).y)
+  expect selected(tab) == "wedge-4"
+
+  // SVG draws in the order of its elements.
+  expect tab.count(css(".wedge ~ .knob circle")) == 1 and tab.count(css(".knob ~ .wedge")) == 0
+  hand.drag(tab, (-162, -31), (-168, -45))
+  var turned = copy before
+  turned[4].angle += 10.0
+  expect selected(tab) == "wedge-4" and stances(tab) == turned
+}
+
+test "a press on a wedge's corner takes it, though its neighbor's middle is nearer" {
+  set_time_limit(120s)
+  tab = open_tab("/")
+  for (x, y) in [(-100, 215), (40, 215), (-125, 0), (56, -12), (33, -88)] {
+    click_at(tab, F64(x), F64(y))
+  }
+
+  tab.press("escape")
+  each(Hand.all).tap(tab, 75, -47)
+  expect selected(tab) == "wedge-4"
+  tab.press("backspace")
+  expect tab.is_visible("She's held.") and shown_grip(tab) == 12
+  expect charges(tab) == "$20 −$12 $0 $0 $8"
 }

@@ -105,3 +105,24 @@ pub fn box_of(places: [(Int, Int)]) -> Text {
   slots = places.map(((spot, tilt)) => json.fill(`{"spot":?,"tilt":?}`, spot, tilt))
   `{"slots":[` + slots.join(",") + `]}`
 }
+
+pub fn selected(tab: BrowserTab) -> Text? {
+  if tab.count(css(".wedge.selected")) == 0 { return none }
+  tab.attribute(css(".wedge.selected"), "id")
+}
+
+// Where every wedge is drawn.
+pub fn stances(tab: BrowserTab) -> List<Stance> {
+  List.filled_by(tab.count(css(".wedge")), slot => drawn(tab, "#wedge-{slot}"))
+}
+
+pub type Hand = mouse | finger
+
+pub fn Hand.drag(self, tab: BrowserTab, from: (F64, F64), to: (F64, F64)) {
+  if self == :mouse { return drag(tab, from, to) }
+  tab.finger_down(board, from.0, from.1)
+  if to != from { tab.finger_move(board, to.0, to.1) }
+  tab.finger_up()
+}
+
+pub fn Hand.tap(self, tab: BrowserTab, x: F64, y: F64) { @drag(tab, (x, y), (x, y)) }
