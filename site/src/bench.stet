@@ -1,6 +1,7 @@
 // The parcel that's being packed, and what the player's hands are doing to it.
 import ./cat { Cat }
 import ./drag { Drag }
+import ./foam { Stance }
 import ./orders { Number, Order }
 import ./parcel { Parcel }
 import ./shipment { Shipment }
@@ -71,11 +72,11 @@ pub fn seal() -> Bool {
 
 pub fn unseal() { @shipment.unseal() }
 
-pub fn press(pointer: Int, at: Vector) {
+pub fn press(pointer: Int, drawn: [Stance], at: Vector) {
   if @is_sealed { return }
   if @in_hand is not none and pointer != @pointer_id { return }
   @pointer_id = pointer
-  @in_hand = drag.begin(@settled, @selected, at).map(begun => {
+  @in_hand = drag.begin(@settled, @selected, drawn, at).map(begun => {
     Drag { ..begun, hint: @hint?.place_for(@settled, begun.slot) }
   })
 

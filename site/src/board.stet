@@ -25,7 +25,9 @@ pub view Board() {
       viewBox="{top_left.x} {top_left.y} {size.x} {size.y}"
       role="group"
       aria-label="The box"
-      on.pointerdown={if event.button == 0 { bench.press(event.id, point_of(event)) }}
+      on.pointerdown={
+        if event.button == 0 { bench.press(event.id, pieces.stances(), point_of(event)) }
+      }
       on.pointermove={bench.move(event.id, point_of(event))}
       on.pointerup={bench.release(event.id)}
       on.pointercancel={bench.lose_pointer(event.id)}

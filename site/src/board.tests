@@ -1,8 +1,9 @@
-import test_tabs { css, open_tab }
+import test_tabs { BrowserTab, css, open_tab, wait }
 import ./player {
   Hand, board, carry, charges, click_at, drag, drawn, is_wedge_at, selected, shown_grip, stances,
   tally,
 }
+import ./ruler
 import ./vector { Vector }
 
 with test_tabs
@@ -176,4 +177,57 @@ test "a press on a wedge's corner takes it, though its neighbor's middle is near
   tab.press("backspace")
   expect tab.is_visible("She's held.") and shown_grip(tab) == 12
   expect charges(tab) == "$20 −$12 $0 $0 $8"
+}
+
+// Three wedges along her base, as close as they'll go, and one on each shoulder.
+fn open_crowded_box() -> BrowserTab {
+  tab = open_tab("/")
+  for (x, y) in [(-51, 215), (-6, 215), (39, 215), (-125, 0), (-87, -78)] {
+    click_at(tab, F64(x), F64(y))
+  }
+
+  expect tally(tab) == "5 + 1"
+  tab
+}
+
+test "a mouse or a finger on any corner of a wedge selects that one, and moves none" {
+  set_time_limit(120s)
+  hand = each(Hand.all)
+  tab = open_crowded_box()
+  before = stances(tab)
+  for slot, stance in before[..5] {
+    for corner in ruler.placed("-3,0 -61.5,20.3 -61.5,-20.3", stance.tip, stance.angle) {
+      tab.press("escape")
+      hand.tap(tab, corner.x, corner.y)
+      expect selected(tab) == "wedge-{slot}" and stances(tab) == before
+    }
+  }
+}
+
+test "a mouse or a finger on a knob that lies over another wedge keeps the knob's own" {
+  set_time_limit(120s)
+  hand = each(Hand.all)
+  tab = open_crowded_box()
+  knob = drawn(tab, "#wedge-4").behind(88)
+  for degrees in 0..360 by 45 {
+    at = knob + vector.heading(F64(degrees)) * 13.0
+    hand.tap(tab, at.x, at.y)
+    expect selected(tab) == "wedge-4"
+  }
+}
+
+test "a wedge that has rocked aside is taken where it's drawn, right to the line around its tip" {
+  set_time_limit(120s)
+  tab = open_tab("/")
+  tab.set_frame_rate(10)
+  for (x, y) in [(-125.0, 0.0), (-140.0, 45.0), (-22.0, -180.0)] { click_at(tab, x, y) }
+
+  tab.press("escape")
+  resting = stances(tab)
+  tab.click(css(".jolt[aria-label^='Jolt up']"))
+  wait(900ms)
+  at = drawn(tab, "#wedge-2").behind(-0.7)
+  expect at.distance_to(resting[2].tip) > 10.0
+  click_at(tab, at.x, at.y)
+  expect selected(tab) == "wedge-2" and stances(tab) == resting
 }

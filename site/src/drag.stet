@@ -8,6 +8,8 @@ import ./wedge { Refusal, Wedge }
 // The knob that turns a wedge is this far behind its tip.
 pub const knob_distance = foam.length + 26.0
 
+pub const knob_radius = 14.0
+
 const middle_distance = foam.length * 0.6
 const grab_range = 38.0
 const snap_range = 75.0
@@ -39,7 +41,30 @@ pub fn resting_stance(parcel: Parcel, slot: Int) -> Stance {
 }
 
 // A press takes hold of a knob or a wedge, or else fetches a spare wedge to the cat's outline.
-pub fn begin(parcel: Parcel, selected: Int?, at: Vector) -> Drag? {
+// `drawn` has where each slot's wedge is showing, since it may have rocked from where it rests.
+pub fn begin(parcel: Parcel, selected: Int?, drawn: [Stance], at: Vector) -> Drag? {
+  require drawn.size == parcel.dealt
+
+  // The line around a knob or a wedge reaches one unit beyond it.
+  spec is_on_drawn_knob = selected is some(slot)
+    and parcel.slots.get(slot) is some(some(wedge))
+    and wedge.stance(parcel.cat).behind(knob_distance).distance_to(at) <= knob_radius + 1.0
+  claim if is_on_drawn_knob {
+    result is some(held) and held.slot == selected and held.grasp is :turn(_)
+  }
+
+  // Any other press on foam carries the wedge that it's deepest in.
+  claim every stance in drawn {
+    if not is_on_drawn_knob and stance.depth_of(at) >= -1.0 {
+      result is some(held)
+        and held.grasp is :carry(_)
+        and drawn.get(held.slot) is some(taken)
+        and taken.depth_of(at) >= stance.depth_of(at)
+    }
+  }
+
+  claim if result is some(held) { held.is_tap }
+
   if selected is some(slot)
       and parcel.slots[slot] is some(wedge)
       and is_on_knob(wedge.stance(parcel.cat), at) {

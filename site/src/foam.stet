@@ -34,6 +34,14 @@ pub fn Stance.covers(self, point: Vector, margin: F64 = 0.0) -> Bool {
     and local.y.abs() <= local.x * (half_width + margin) / length
 }
 
+// How far a point is inside the nearest side. It's negative for a point that's outside the wedge.
+pub fn Stance.depth_of(self, point: Vector) -> F64 {
+  local = (@tip - point).turned(-@angle)
+  side = Vector { x: length, y: half_width }
+  from_side = (local.x * side.y - local.y.abs() * side.x) / side.length()
+  min(from_side, min(local.x, length - local.x))
+}
+
 pub fn Stance.overlaps(self, other: Stance) -> Bool {
   not has_side_between(@corners(), other.corners())
     and not has_side_between(other.corners(), @corners())

@@ -1,3 +1,6 @@
+import random
+import ./ruler
+
 const pointing_right = Stance { tip: Vector {}, angle: 0.0 }
 
 test "a wedge covers what's behind its tip, and widens toward its heel" {
@@ -15,4 +18,18 @@ test "wedges side by side overlap until their heels are clear" {
 
 test "wedges that cross overlap, though neither has a corner in the other" {
   expect pointing_right.overlaps(Stance { tip: Vector { x: -25.0, y: 25.0 }, angle: 90.0 })
+}
+
+test "a point is as deep in a wedge as a ruler says, and one that's outside isn't in it" {
+  var rng = random.new(1)
+  for _ in 0..3000 {
+    stance = Stance { tip: Vector { x: 30.0, y: -70.0 }, angle: 360.0 * rng.float() }
+    point = stance.behind(31) + vector.heading(360.0 * rng.float()) * (45.0 * rng.float())
+    depth = ruler.depth_in(ruler.placed("0,0 -62,21 -62,-21", stance.tip, stance.angle), point)
+    expect max(stance.depth_of(point), 0.0).is_near(depth, 0.000001)
+  }
+
+  for (x, y) in [(2.0, 0.0), (-64.0, 0.0), (-31.0, 12.61), (-31.0, -12.61)] {
+    expect pointing_right.depth_of(Vector { x, y }).is_near(-2.0, 0.01)
+  }
 }

@@ -37,6 +37,8 @@ pub view Wedges() {
   }
 }
 
+pub fn stances() -> List<Stance> { List.filled_by(bench.packing.dealt, slot => stance_of(slot)) }
+
 fn stance_of(slot: Int) -> Stance {
   if bench.in_hand?.slot == slot and bench.hand_stance is some(stance) { return stance }
   resting = drag.resting_stance(bench.packing, slot)
@@ -80,7 +82,7 @@ view Knob(wedge: Wedge) {
     <path class="track" d="M{@end.x} {@end.y}A{radius} {radius} 0 0 0 {@end.x} {-@end.y}"/>
     <g transform="rotate({wedge.tilt}) translate({-radius} 0)">
       <path class="stem" d="M0 0H{radius - length}"/>
-      <circle r="14"/>
+      <circle r={drag.knob_radius}/>
       <path class="chevrons" d="M-4-3 0-8 4-3M-4 3 0 8 4 3"/>
     </g>
   </g>
