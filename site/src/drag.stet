@@ -10,7 +10,11 @@ pub const knob_distance = foam.length + 26.0
 
 pub const knob_radius = 14.0
 
+// The line that's drawn around a knob or a wedge reaches this far beyond it.
+const line_reach = 1.0
+
 const middle_distance = foam.length * 0.6
+const knob_range = knob_distance - foam.length
 const grab_range = 38.0
 const snap_range = 75.0
 const hint_range = 36
@@ -40,12 +44,12 @@ pub fn resting_stance(parcel: Parcel, slot: Int) -> Stance {
   Stance { tip: Vector { x: F64(2 * slot + 1 - parcel.dealt) * 32.0, y: 366.0 }, angle: -90.0 }
 }
 
-// A press takes hold of a knob or a wedge, or else fetches a spare wedge to the cat's outline.
+// A press takes hold of the knob or the wedge that it's on, or else of one that's near, or else
+// fetches a spare wedge to the cat's outline.
 // `drawn` has where each slot's wedge is showing, since it may have rocked from where it rests.
 pub fn begin(parcel: Parcel, selected: Int?, drawn: [Stance], at: Vector) -> Drag? {
   require drawn.size == parcel.dealt
 
-  // The line around a knob or a wedge reaches one unit beyond it.
   spec is_on_drawn_knob = selected is some(slot)
     and parcel.slots.get(slot) is some(some(wedge))
     and wedge.stance(parcel.cat).behind(knob_distance).distance_to(at) <= knob_radius + 1.0
@@ -65,14 +69,19 @@ pub fn begin(parcel: Parcel, selected: Int?, drawn: [Stance], at: Vector) -> Dra
 
   claim if result is some(held) { held.is_tap }
 
-  if selected is some(slot)
-      and parcel.slots[slot] is some(wedge)
-      and is_on_knob(wedge.stance(parcel.cat), at) {
-    return Drag { slot, grasp: :turn(wedge), start: at, at }
+  resting = List.filled_by(parcel.dealt, slot => resting_stance(parcel, slot))
+
+  // A wedge that has rocked away can still be taken where it rests, since the press brings it back.
+  pressed = foam_under(drawn, at) else foam_under(resting, at)
+  if selected is some(slot) and parcel.slots[slot] is some(wedge) {
+    distance = wedge.stance(parcel.cat).behind(knob_distance).distance_to(at)
+    if distance <= knob_radius + line_reach or (pressed is none and distance < knob_range) {
+      return Drag { slot, grasp: :turn(wedge), start: at, at }
+    }
   }
 
-  if slot_under(parcel, at) is some(slot) {
-    return Drag { slot, grasp: :carry(resting_stance(parcel, slot).tip - at), start: at, at }
+  if (pressed else slot_near(resting, at)) is some(slot) {
+    return Drag { slot, grasp: :carry(resting[slot].tip - at), start: at, at }
   }
 
   if not is_by_outline(parcel, at) { return none }
@@ -83,14 +92,41 @@ pub fn is_by_outline(parcel: Parcel, point: Vector) -> Bool {
   parcel.cat.spots.any(spot => spot.at.distance_to(point) < grab_range)
 }
 
-fn is_on_knob(stance: Stance, point: Vector) -> Bool {
-  stance.behind(knob_distance).distance_to(point) < knob_distance - foam.length
+// Two wedges' lines may overlap, so this is the one that the point is deepest in.
+fn foam_under(stances: [Stance], point: Vector) -> Int? {
+  claim every stance in stances {
+    if stance.depth_of(point) >= -line_reach {
+      result is some(slot)
+        and stances.get(slot) is some(taken)
+        and taken.depth_of(point) >= stance.depth_of(point)
+    }
+  }
+
+  var deepest: Int? = none, most = -line_reach
+  for slot, stance in stances {
+    invariant most >= -line_reach
+    invariant match deepest {
+      some(found) => stances.get(found) is some(taken) and taken.depth_of(point) == most
+      none => most == -line_reach
+    }
+
+    invariant every earlier in stances[..slot] {
+      if earlier.depth_of(point) >= -line_reach {
+        deepest is not none and most >= earlier.depth_of(point)
+      }
+    }
+
+    depth = stance.depth_of(point)
+    if depth >= most { (deepest, most) = (slot, depth) }
+  }
+
+  deepest
 }
 
-fn slot_under(parcel: Parcel, point: Vector) -> Int? {
+fn slot_near(stances: [Stance], point: Vector) -> Int? {
   var nearest: Int? = none, least = grab_range
-  for slot in 0..parcel.dealt {
-    distance = resting_stance(parcel, slot).behind(middle_distance).distance_to(point)
+  for slot, stance in stances {
+    distance = stance.behind(middle_distance).distance_to(point)
     if distance < least { (nearest, least) = (slot, distance) }
   }
 

@@ -108,3 +108,16 @@ test "a press that's on neither still finds a knob, a wedge or her outline that'
   expect press(parcel, 0, Vector { x: -60.0, y: 247.0 }) is Drag { slot: 1, grasp: :carry(_), .. }
   expect begin(parcel, 0, at_rest(parcel), Vector { x: -72.0, y: 298.0 }) is none
 }
+
+test "a press where a wedge rests takes it, even while it has rocked away" {
+  var parcel = Parcel(Cat(:sitting), 2)
+  for slot, (x, y) in [(56.0, -12.0), (33.0, -88.0)] {
+    expect parcel.put(slot, Wedge { spot: parcel.cat.nearest_spot(Vector { x, y }) }) is none
+  }
+
+  var drawn = at_rest(parcel)
+  drawn[1].angle -= 10.0
+  corner = Vector { x: 75.0, y: -47.0 }
+  expect drawn.all(stance => stance.depth_of(corner) < -2.0)
+  expect begin(parcel, none, drawn, corner)?.slot == 1
+}

@@ -14,7 +14,7 @@
 .wedge:focus-visible:not(.selected) .focus-ring { display: inline }
 .refused .foam { fill: #ff8f7a; stroke: var(--loose) }
 
-.knob path { fill: none; stroke: white; stroke-width: 3; stroke-linecap: round; pointer-events: none }
-.knob .track { stroke-dasharray: 0 7.6 }
+.knob path, .track path { fill: none; stroke: white; stroke-width: 3; stroke-linecap: round; pointer-events: none }
+.track .arc { stroke-dasharray: 0 7.6 }
 .knob circle { fill: white; stroke: #00000030; stroke-width: 2 }
 .knob .chevrons { stroke: var(--cobalt); stroke-width: 2.4; stroke-linejoin: round }

@@ -22,12 +22,14 @@ pub view Tray() {
 }
 
 pub view Wedges() {
+  live turnable = if bench.hand_refusal is none { bench.selected_wedge } else { none }
+
   <defs>
     <pattern id="pores" width="17" height="15" patternUnits="userSpaceOnUse">
       <path class="pores" d="M3 3h.1M11 5h1M6 10v.6M14 12h.1"/>
     </pattern>
   </defs>
-  if bench.selected_wedge is some(wedge) and bench.hand_refusal is none { <Knob wedge={wedge}/> }
+  if @turnable is some(wedge) { <Track wedge={wedge}/> }
   for slot in 0..bench.packing.dealt { <Piece slot={slot} stance={stance_of(slot)}/> }
 
   // This goes on top, since it may be only a small turn from the wedge that's meant.
@@ -35,6 +37,7 @@ pub view Wedges() {
     stance = wedge.stance(bench.packing.cat)
     <path class="hint" d={shape} transform={svg_text.transform(stance.tip, stance.angle)}/>
   }
+  if @turnable is some(wedge) { <Knob stance={wedge.stance(bench.packing.cat)}/> }
 }
 
 pub fn stances() -> List<Stance> { List.filled_by(bench.packing.dealt, slot => stance_of(slot)) }
@@ -61,6 +64,7 @@ view Piece(slot: Int, stance: Stance) {
     role="img"
     aria-label="Wedge {slot + 1}, {@whereabouts}{if @is_marked { ", marked" } else { "" }}"
     tabindex={if bench.packing.slots[slot] is none or bench.is_sealed { -1 } else { 0 }}
+    on.mousedown={focus.note_press(@id)}
     on.focus={if focus.is_new_to(@id) { bench.select(slot) }}
   >
     if @is_marked { <circle class="mark" cx="-35" r="41"/> }
@@ -72,18 +76,22 @@ view Piece(slot: Int, stance: Stance) {
   </g>
 }
 
-// The handle that turns a wedge, on a track that shows how far it can go.
-view Knob(wedge: Wedge) {
+// The handle that turns a wedge.
+view Knob(stance: Stance) {
+  <g class="knob" transform={svg_text.transform(stance.behind(drag.knob_distance), stance.angle)}>
+    <circle r={drag.knob_radius}/>
+    <path class="chevrons" d="M-4-3 0-8 4-3M-4 3 0 8 4 3"/>
+  </g>
+}
+
+// The knob's stem, and how far it can go. These can't be pressed, so they lie under the wedges.
+view Track(wedge: Wedge) {
   live stance = wedge.stance(bench.packing.cat)
   live end = Stance { tip: Vector {}, angle: F64(max_tilt) }.behind(drag.knob_distance)
 
-  <g class="knob" transform={svg_text.transform(@stance.tip, @stance.angle - F64(wedge.tilt))}>
+  <g class="track" transform={svg_text.transform(@stance.tip, @stance.angle - F64(wedge.tilt))}>
     radius = drag.knob_distance
-    <path class="track" d="M{@end.x} {@end.y}A{radius} {radius} 0 0 0 {@end.x} {-@end.y}"/>
-    <g transform="rotate({wedge.tilt}) translate({-radius} 0)">
-      <path class="stem" d="M0 0H{radius - length}"/>
-      <circle r={drag.knob_radius}/>
-      <path class="chevrons" d="M-4-3 0-8 4-3M-4 3 0 8 4 3"/>
-    </g>
+    <path class="arc" d="M{@end.x} {@end.y}A{radius} {radius} 0 0 0 {@end.x} {-@end.y}"/>
+    <path class="stem" transform="rotate({wedge.tilt})" d="M{-radius} 0H{-length}"/>
   </g>
 }
