@@ -1,6 +1,7 @@
 import widgets/tooltips
 import ./bench
 import ./board { Board }
+import ./double_tap
 import ./help { HelpButton }
 import ./hint_meter { Meter }
 import ./hint_note { HintNote }
@@ -23,6 +24,9 @@ claim never uses stockroom.fetch except [bench.start]
 // Only asking gives a hint, or charges for one.
 claim never uses bench.show_hint except [shop.ask_for_hint]
 claim never uses Meter.charge except [shop.ask_for_hint]
+
+// The board never takes a press without first ruling out a button's double tap.
+claim before bench.press(_, _, _) { double_tap.is_second returned false }
 
 view Page() {
   <main class="light" on.keydown={tools.press_key(event)}>

@@ -1,6 +1,7 @@
 // The picture that the game is played on.
 import ./bench
 import ./carton { Carton, Lid }
+import ./double_tap
 import ./escape_marks { Arrows, WeakCross, Cross }
 import ./figurine { Cracks, Figurine, Glazes, Mood }
 import ./label { Label }
@@ -17,6 +18,14 @@ fn point_of(event: PointerEvent) -> Vector {
   top_left + Vector { x: event.x, y: event.y } * (size.x / event.width)
 }
 
+fn press(event: PointerEvent) {
+  if event.button != 0 or double_tap.is_second(event.client_x, event.client_y, event.time_stamp) {
+    return
+  }
+
+  bench.press(event.id, pieces.stances(), point_of(event))
+}
+
 pub view Board() {
   <div class="stage" class.leaving={shop.change_order.running}>
     <svg
@@ -25,9 +34,7 @@ pub view Board() {
       viewBox="{top_left.x} {top_left.y} {size.x} {size.y}"
       role="group"
       aria-label="The box"
-      on.pointerdown={
-        if event.button == 0 { bench.press(event.id, pieces.stances(), point_of(event)) }
-      }
+      on.pointerdown={press(event)}
       on.pointermove={bench.move(event.id, point_of(event))}
       on.pointerup={bench.release(event.id)}
       on.pointercancel={bench.lose_pointer(event.id)}

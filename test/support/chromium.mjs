@@ -94,16 +94,19 @@ async function openTab(sendToBrowser, address) {
     await Promise.allSettled(document.getAnimations().map(animation => animation.finished))
   })
 
+  // `time` is when the click happened, which may be before the page hears of it.
+  async function clickScreen(x, y, time = Date.now()) {
+    const event = { x, y, button: "left", clickCount: 1, timestamp: time / 1000 }
+    for (const type of ["mousePressed", "mouseReleased"]) await send("Input.dispatchMouseEvent", { type, ...event })
+    await settle()
+  }
+
   async function clickAt(place) {
     const [x, y] = await run((x, y) => {
       const point = new DOMPoint(x, y).matrixTransform(document.querySelector("#board").getScreenCTM())
       return [point.x, point.y]
     }, ...place)
-    for (const type of ["mousePressed", "mouseReleased"]) {
-      await send("Input.dispatchMouseEvent", { type, x, y, button: "left", clickCount: 1 })
-    }
-
-    await settle()
+    await clickScreen(x, y)
   }
 
   async function press(key, { shift = false } = {}) {
@@ -131,5 +134,5 @@ async function openTab(sendToBrowser, address) {
   await send("Emulation.setEmulatedMedia", { features: [{ name: "prefers-reduced-motion", value: "reduce" }] })
   await until(() => document.hasFocus() && document.querySelector("#board") !== null)
   await settle()
-  return { run, texts, clickAt, press, visitAnotherTab }
+  return { send, run, texts, clickScreen, clickAt, press, visitAnotherTab }
 }
