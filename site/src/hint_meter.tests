@@ -269,3 +269,27 @@ test "whatever two tabs do, each hint that appears is counted once, on its own o
 
   expect given[1] > 1 and given[2] > 1
 }
+
+test "a hint that's asked for as the box slides away costs nothing, until she's called back" {
+  set_time_limit(120s)
+  tab = open_tab("/")
+  pack_sitting_cat_weakly(tab)
+  ship(tab)
+  tab.click("Repack her")
+  tab.click("Order 2, Biscuit, 0 stars")
+  wait(100ms)
+  if each(true, false) { tab.press("h") } else { tab.click("Show a hint for $1") }
+  wait(500ms)
+  expect tab.is_visible("Order 2, to Santa Fe") and not tab.is_visible("Do it")
+  expect hints(tab) == "0 hints at $1"
+  choose(tab, 1)
+  expect hints(tab) == "0 hints at $1" and charges(tab) == "$20 −$12 $0 $0 $8"
+
+  tab.click("Order 2, Biscuit, 0 stars")
+  wait(100ms)
+  tab.click("Order 1, Duchess, 2 stars")
+  wait(1s)
+  tab.press("h")
+  expect tab.is_visible("Do it") and hints(tab) == "1 hint at $1"
+  expect charges(tab) == "$20 −$12 −$1 $0 $7"
+}
