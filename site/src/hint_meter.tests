@@ -293,3 +293,30 @@ test "a hint that's asked for as the box slides away costs nothing, until she's 
   expect tab.is_visible("Do it") and hints(tab) == "1 hint at $1"
   expect charges(tab) == "$20 −$12 −$1 $0 $7"
 }
+
+test "however quickly cats are chosen, a hint is charged just when it stays to be read" {
+  set_time_limit(120s)
+  tab = player.open_at_order(2)
+  tab.set_frame_rate(4)
+  var rng = random.new(1), counts = [0, 0], on_bench = 2, times_refused = 0
+  for _ in 0..14 {
+    for _ in 0..rng.between(1, 2) {
+      on_bench = rng.between(1, 2)
+      tab.click(css(".niche:nth-child({on_bench})"))
+      wait(130ms * rng.below(5))
+    }
+
+    if rng.below(2) == 0 { tab.press("h") } else { tab.click("Show a hint for $1") }
+    wait(500ms)
+    if tab.is_visible("Do it") {
+      counts[on_bench - 1] += 1
+      for key in ["n", "backspace"] { tab.press(key) }
+    } else {
+      times_refused += 1
+    }
+
+    expect hints(tab) == "{counts[on_bench - 1].with_noun("hint", "hints")} at $1"
+  }
+
+  expect times_refused >= 3 and counts.sum() >= 3
+}

@@ -65,6 +65,10 @@ pub fn ask_for_hint() {
     last bench.show_hint(asked) returned true and asked.number == number
   }
 
+  // Nobody is given a hint, or pays for one, in a box that's on its way out.
+  claim if old change_order.running { Meter.charge never called }
+  claim bench.show_hint.calls.size == if old change_order.running { 0 } else { 1 }
+
   if bench.show_hint(@order) { @meter.charge(@order.number) }
   count_hints()
   Window.scroll_into_view("hint-note")
