@@ -225,14 +225,14 @@ test "with the storage full, hints are given and charged, and are saved with a l
   expect hints(tab) == "3 hints at $1"
 }
 
-test "a hint that's asked for as the box slides away is charged to that box's order" {
+test "a hint that's asked for as the box slides away is charged to neither order" {
   tab = player.open_at_order(2)
   tab.click("Order 1, Duchess, 2 stars")
   tab.press("h")
   wait(500ms)
   expect tab.is_visible("Order 1, to Portland") and hints(tab) == "0 hints at $1"
   choose(tab, 2)
-  expect hints(tab) == "1 hint at $1"
+  expect hints(tab) == "0 hints at $1"
 }
 
 test "whatever two tabs do, each hint that appears is counted once, on its own order" {
