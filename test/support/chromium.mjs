@@ -1,13 +1,15 @@
 // Plays the built site in Chromium, for what a page test can't do to a browser.
 import { spawn } from "node:child_process"
 import { once } from "node:events"
-import { existsSync, mkdtempSync, readFileSync, rmSync, writeFileSync } from "node:fs"
+import { existsSync, mkdtempSync, readFileSync, writeFileSync } from "node:fs"
+import { rm } from "node:fs/promises"
 import { createServer } from "node:http"
 import { tmpdir } from "node:os"
 import { delimiter, extname, join } from "node:path"
 import { setTimeout as sleep } from "node:timers/promises"
 
 export const theFour = [[-100, 215], [40, 215], [-125, 0], [65, 0]]
+export const theWeakFour = [[-51, 215], ...theFour.slice(1)]
 
 const contentTypes = { ".html": "text/html", ".js": "text/javascript", ".svg": "image/svg+xml" }
 const keyCodes = { Backspace: 8, Tab: 9, Escape: 27, n: 78 }
@@ -56,16 +58,18 @@ export async function withChromium(play) {
   const flags = ["--headless", "--remote-debugging-pipe", `--user-data-dir=${profile}`]
   if (process.env.STET_NO_BROWSER_SANDBOX === "1") flags.push("--no-sandbox")
   const chromium = spawn(program, flags, { stdio: ["ignore", "ignore", "ignore", "pipe", "pipe"] })
-  const ended = once(chromium, "exit")
+  const ended = once(chromium, "close")
   const send = connect(chromium)
   const tooLong = sleep(240_000, null, { ref: false }).then(() => { throw new Error("timed out") })
   try {
     await Promise.race([play(() => openTab(send, `http://127.0.0.1:${server.address().port}/`)), tooLong])
   } finally {
-    chromium.kill()
-    await ended
+    // It's asked to close first, since its helpers go on writing to the profile if it's killed.
+    send("Browser.close")
+    await Promise.race([ended, sleep(10_000, null, { ref: false })])
+    chromium.kill("SIGKILL")
     server.close().closeAllConnections()
-    rmSync(profile, { recursive: true, force: true, maxRetries: 10 })
+    await rm(profile, { recursive: true, force: true, maxRetries: 10 })
   }
 }
 
@@ -125,14 +129,23 @@ async function openTab(sendToBrowser, address) {
     await settle()
   }
 
+  async function click(selector) {
+    const { x, y, width, height } = await run(it => document.querySelector(it).getBoundingClientRect().toJSON(), selector)
+    await clickScreen(x + width / 2, y + height / 2)
+  }
+
+  // With less motion she wiggles only once, which leaves a busy machine less to draw.
+  async function setMedia(features) {
+    const all = Object.entries({ "prefers-reduced-motion": "reduce", ...features })
+    await send("Emulation.setEmulatedMedia", { features: all.map(([name, value]) => ({ name, value })) })
+    await settle()
+  }
+
   const texts = selector =>
     run(it => [...document.querySelectorAll(it)].map(element => element.textContent), selector)
 
   await send("Emulation.setDeviceMetricsOverride", { width: 1280, height: 800, deviceScaleFactor: 1, mobile: false })
-
-  // With less motion she wiggles only once, which leaves a busy machine less to draw.
-  await send("Emulation.setEmulatedMedia", { features: [{ name: "prefers-reduced-motion", value: "reduce" }] })
   await until(() => document.hasFocus() && document.querySelector("#board") !== null)
-  await settle()
-  return { send, run, texts, clickScreen, clickAt, press, visitAnotherTab }
+  await setMedia({})
+  return { send, run, texts, setMedia, click, clickScreen, clickAt, press, visitAnotherTab }
 }
