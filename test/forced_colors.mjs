@@ -1,7 +1,7 @@
 #!/usr/bin/env node
 // A page test can't turn on forced colors, so this does, and looks at the pixels.
 import assert from "node:assert/strict"
-import { theWeakFour, withChromium } from "./support/chromium.mjs"
+import { theFour, theWeakFour, withChromium } from "./support/chromium.mjs"
 
 const forcedThemes = ["dark", "light"].map(it => ({ "forced-colors": "active", "prefers-color-scheme": it }))
 
@@ -79,6 +79,44 @@ async function oneStarShowsAsOne(tab, theme) {
   assert.ok(filled.right < mark.left)
 }
 
+// Every star on the page has the shape that a screen reader is told of, however many were earned.
+async function everyStarIsTrue(tab, theme) {
+  await tab.setMedia(theme)
+  const expectTrueStars = async () => {
+    const told = await tab.run(() => [...document.querySelectorAll(".stars, .goals [role=img]")].map(it => it.ariaLabel))
+    const shapes = told.map(words =>
+      ({ "Met": "★", "Not met": "☆" })[words] ?? "★".repeat(parseInt(words)).padEnd(3, "☆"))
+    assert.equal(await stars(tab, ".stars > *, .goals [role=img]"), shapes.join(""), JSON.stringify(theme))
+  }
+
+  await expectTrueStars()
+  for (const place of theWeakFour) await tab.clickAt(place)
+  await tab.click(".ship")
+  await expectTrueStars()
+  await tab.click(".label button")
+  for (const key of ["h", "d"]) await tab.press(key)
+  await tab.click(".ship")
+  assert.equal(await stars(tab, ".label .stars > *"), "★★★")
+  await tab.click(".label .primary")
+  await tab.until(() => document.querySelector(".label") === null)
+  await expectTrueStars()
+}
+
+// Whatever the slip and the shelf say by a plain patch of color is still drawn, whichever jolt is chosen.
+async function noPatchVanishes(tab, theme) {
+  await tab.setMedia(theme)
+  const patches = ":is(aside, nav) :is(div, span):empty"
+  for (const place of theFour.slice(0, 2)) await tab.clickAt(place)
+  await tab.click(".jolt:last-child")
+  await expectShown(tab, `${patches}:not(.filled)`, 6)
+  for (const place of theFour.slice(2)) await tab.clickAt(place)
+  await tab.clickAt([-22, -180])
+  assert.match((await tab.texts(".grip h3"))[0], /^Grip 16 15 /)
+  await expectShown(tab, patches, 2)
+}
+
 await withChromium(async open => {
+  for (const theme of [...forcedThemes, {}]) await everyStarIsTrue(await open(), theme)
+  for (const theme of forcedThemes) await noPatchVanishes(await open(), theme)
   for (const theme of forcedThemes) await oneStarShowsAsOne(await open(), theme)
 })

@@ -12,7 +12,7 @@ export const theFour = [[-100, 215], [40, 215], [-125, 0], [65, 0]]
 export const theWeakFour = [[-51, 215], ...theFour.slice(1)]
 
 const contentTypes = { ".html": "text/html", ".js": "text/javascript", ".svg": "image/svg+xml" }
-const keyCodes = { Backspace: 8, Tab: 9, Escape: 27, n: 78 }
+const keyCodes = { Backspace: 8, Tab: 9, Escape: 27, d: 68, h: 72, n: 78 }
 
 function findChromium() {
   const names = ["chromium", "chromium-browser", "google-chrome"]
@@ -147,5 +147,5 @@ async function openTab(sendToBrowser, address) {
   await send("Emulation.setDeviceMetricsOverride", { width: 1280, height: 800, deviceScaleFactor: 1, mobile: false })
   await until(() => document.hasFocus() && document.querySelector("#board") !== null)
   await setMedia({})
-  return { send, run, texts, setMedia, click, clickScreen, clickAt, press, visitAnotherTab }
+  return { send, run, until, texts, setMedia, click, clickScreen, clickAt, press, visitAnotherTab }
 }
