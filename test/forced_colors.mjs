@@ -34,7 +34,7 @@ async function stars(tab, selector) {
     const inked = [...pixels.keys()].filter(i => standsOut(pixels[i], pixels[0]))
     const mean = place => Math.round(inked.reduce((sum, i) => sum + place(i), 0) / inked.length)
     const middle = mean(i => Math.floor(i / width)) * width + mean(i => i % width)
-    seen += inked.length < pixels.length / 50 ? "?" : standsOut(pixels[middle], pixels[0]) ? "★" : "☆"
+    seen += inked.length < 10 * zoom * zoom ? "?" : standsOut(pixels[middle], pixels[0]) ? "★" : "☆"
   }
 
   return seen

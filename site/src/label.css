@@ -43,6 +43,11 @@ p { margin: 0; line-height: 1.35 }
 }
 
 footer { display: grid; grid-template-columns: 1fr 1fr; gap: 0.5rem }
-.stars { color: #8d969966; line-height: 1 }
-.label .stars { font-size: 2.8em }
+.stars { color: #b4cdd0; line-height: 1 }
+.label .stars { color: #8d9699; font-size: 2.8em }
 .earned { color: var(--gilt) }
+
+@media (forced-colors: active) {
+  .stars, .label .stars { color: CanvasText }
+  .earned { color: Highlight }
+}

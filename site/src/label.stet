@@ -24,6 +24,8 @@ pub view Label() {
 
 pub view Stars(count: Int) {
   <span class="stars" role="img" aria-label="{count} of 3 stars">
-    for star in 0..3 { <span class.earned={star < count}>"★"</span> }
+    for star in 0..3 {
+      <span class.earned={star < count}>{wording.star(star < count)}</span>
+    }
   </span>
 }

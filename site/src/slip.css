@@ -70,8 +70,20 @@ dt, dd { margin: 0; color: inherit; font: inherit }
 
 .goals { display: grid; grid-template-columns: repeat(3, 1fr); margin: 0; padding: 0; list-style: none }
 .goals li { display: grid; margin: 0; color: var(--faded-ink); font: 0.8rem var(--font-label); text-align: center }
-.star { color: #ddd2b8; font: 1.9rem/1.2 var(--font-sans); transition: color 0.2s, scale 0.3s }
+.star { color: #978b74; font: 1.9rem/1.2 var(--font-sans); transition: color 0.2s, scale 0.3s }
 .goals .met { color: var(--ink) }
 .met .star { color: var(--gilt); scale: 1.2 }
 
 .ship { min-height: 3rem; font-size: 1.1rem }
+
+/* Forced colors paint over every background, unless it's in one of the system's own colors. */
+@media (forced-colors: active) {
+  .level, .filled, .firm .filled { background: Highlight }
+  .gauge { border: 2px solid CanvasText }
+  .goal { inset-block: -6px; background: CanvasText }
+  .met .star { color: Highlight }
+
+  /* An arrow has its own backing, so that it shows over the level. */
+  .jolt:enabled :global(svg) { border-radius: 50%; outline: 2px solid ButtonFace; background: ButtonFace }
+  .jolt[aria-pressed=true] { border-color: ButtonText; background: ButtonFace; box-shadow: 0 0 0 3px ButtonText; color: ButtonText }
+}

@@ -110,7 +110,7 @@ view Goals() {
 view Goal(is_met: Bool, children: view()) {
   <li class.met={is_met}>
     <span class="star" role="img" aria-label={if is_met { "Met" } else { "Not met" }}>
-      "★"
+      {wording.star(is_met)}
     </span>
     <span class="aim">children()</span>
   </li>

@@ -91,3 +91,8 @@ pub fn advice(bill: Bill, firm_grip: Int) -> Text {
 pub fn dollars(amount: Int) -> Text {
   if amount < 0 { "−${-amount}" } else { "${amount}" }
 }
+
+// The two differ in shape, since a browser may be told to draw them in one color.
+pub fn star(is_earned: Bool) -> Str {
+  if is_earned { "★" } else { "☆" }
+}
