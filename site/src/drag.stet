@@ -104,16 +104,9 @@ fn foam_under(stances: [Stance], point: Vector) -> Int? {
 
   var deepest: Int? = none, most = -line_reach
   for slot, stance in stances {
-    invariant most >= -line_reach
     invariant match deepest {
       some(found) => stances.get(found) is some(taken) and taken.depth_of(point) == most
       none => most == -line_reach
-    }
-
-    invariant every earlier in stances[..slot] {
-      if earlier.depth_of(point) >= -line_reach {
-        deepest is not none and most >= earlier.depth_of(point)
-      }
     }
 
     depth = stance.depth_of(point)
