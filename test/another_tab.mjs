@@ -69,8 +69,26 @@ async function tabSelectsAWedgeThatLostTheFocusWhileAway(tab) {
   assert.equal(await selected(tab), "wedge-0")
 }
 
+async function leavingAbandonsADrag(tab) {
+  const corner = [-290, -250]
+  for (const place of theFour) await tab.clickAt(place)
+  await tab.mouse("mousePressed", [-100, 250])
+  await tab.mouse("mouseMoved", corner)
+  assert.deepEqual(await tab.texts(".tally"), ["3", "3"])
+  await tab.visitAnotherTab()
+  await expectTheFour(tab)
+  await tab.mouse("mouseReleased", corner)
+  await expectTheFour(tab)
+
+  await tab.click("[aria-label=Undo]")
+  assert.equal(await tab.run(() => document.querySelector("#wedge-3").ariaLabel), "Wedge 4, in the tray")
+  for (const type of ["mousePressed", "mouseReleased"]) await tab.mouse(type, theFour[3], "right")
+  assert.deepEqual(await tab.texts(".tally"), ["3", "3"])
+}
+
 await withChromium(async open => {
   await leavingChangesNothing(await open())
   await backspaceTakesTheWedgeThatWasSelected(await open())
   await tabSelectsAWedgeThatLostTheFocusWhileAway(await open())
+  await leavingAbandonsADrag(await open())
 })

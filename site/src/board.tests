@@ -231,3 +231,50 @@ test "a wedge that has rocked aside is taken where it's drawn, right to the line
   click_at(tab, at.x, at.y)
   expect selected(tab) == "wedge-2" and stances(tab) == resting
 }
+
+test "a tap on a raised paw or a mended crack is refused" {
+  (number, x, y, refusal) = each(
+    (4, 105.0, -184.0, "Not on her raised paw! It would snap."),
+    (7, 222.0, 18.0, "Not on a mended crack! It would open."),
+  )
+  tab = player.open_at_order(number)
+  click_at(tab, x, y)
+  expect tab.is_visible(refusal) and tally(tab) == "0 + 5"
+}
+
+test "the first antique's five wedges lie evenly about the middle of the tray" {
+  tab = player.open_at_order(7)
+  expect tab.texts(css("hgroup :is(.order, h2)")) == ["Order 7, to Mobile", "Minton"]
+  expect stances(tab).map(stance => stance.tip)
+    == vector.parse_points("-128,366 -64,366 0,366 64,366 128,366")
+}
+
+test "a carried wedge snaps to the dashed one just while it's within range" {
+  set_time_limit(120s)
+  tab = open_tab("/")
+  for (x, y) in [(-100.0, 215.0), (40.0, 215.0), (-125.0, 0.0)] { click_at(tab, x, y) }
+
+  tab.press("h")
+  dashed = drawn(tab, ".hint")
+  expect dashed.tip == Vector { x: 36.0, y: -41.0 }
+  carry(tab, (160, 405), (84, -62))
+  expect drawn(tab, "#wedge-5").tip == Vector { x: 43.0, y: -32.0 } and shown_grip(tab) == 9
+  tab.point_at(board, 83, -62)
+  expect drawn(tab, "#wedge-5") == dashed and shown_grip(tab) == 19
+  tab.point_at(board, 84, -62)
+  expect shown_grip(tab) == 9
+}
+
+test "with the four in place she's content, and a screen reader hears how each wedge pushes" {
+  tab = open_tab("/")
+  player.pack_sitting_cat(tab)
+  expect tab.count(css("#cat .face.content")) == 1
+  expect List.filled_by(6, slot => tab.name_of(css("#wedge-{slot}"))) == [
+    "Wedge 1, pushing up",
+    "Wedge 2, pushing up",
+    "Wedge 3, pushing down and right",
+    "Wedge 4, pushing down and left",
+    "Wedge 5, in the tray",
+    "Wedge 6, in the tray",
+  ]
+}

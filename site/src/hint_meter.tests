@@ -320,3 +320,44 @@ test "however quickly cats are chosen, a hint is charged just when it stays to b
 
   expect times_refused >= 3 and counts.sum() >= 3
 }
+
+test "asking as the box slides away leaves a refusal showing, and asking afterward clears it" {
+  set_time_limit(120s)
+  tab = player.open_at_order(2)
+  choose(tab, 1)
+  click_at(tab, -95, -215)
+  tab.click("Order 2, Biscuit, 0 stars")
+  tab.press("h")
+  choose(tab, 1)
+  expect tab.is_visible("Not on her ear! It would snap.") and hints(tab) == "0 hints at $1"
+  tab.press("h")
+  expect tab.texts(css(".notice p")) == [] and tab.is_visible("Do it")
+  expect hints(tab) == "1 hint at $1"
+}
+
+// Duchess shipped for $8 and two stars, and then for $7 and three.
+const saved_with_prices: List<(Text, Text)> = [
+  (
+    "ledger",
+    `{"best":[[1,{"wedges":4,"is_firm":true,"hints":5}]],`
+      + `"best_paid":[[1,{"wedges":4,"is_firm":false,"hints":0}]]}`,
+  ),
+  (
+    "box/1",
+    `{"slots":[{"spot":427,"tilt":-30},{"spot":397,"tilt":0},`
+      + `{"spot":531,"tilt":0},{"spot":153,"tilt":0},null,null]}`,
+  ),
+  ("hints/1/earlier", "5"),
+]
+
+test "a save whose best money and best stars came from two shipments opens with both" {
+  tab = open_blank_tab()
+  for (key, text) in saved_with_prices { tab.store(:local, key, text) }
+
+  tab.visit("/")
+  expect tab.is_visible("Order 2, to Santa Fe") and earned(tab) == "Earned $8"
+  expect tab.is_enabled("Order 1, Duchess, 3 stars")
+  choose(tab, 1)
+  expect tally(tab) == "4 + 2" and player.shown_grip(tab) == 16
+  expect hints(tab) == "5 hints at $1" and charges(tab) == "$20 −$12 −$5 $4 $7"
+}

@@ -1,4 +1,4 @@
-import test_tabs { open_tab, wait }
+import test_tabs { css, open_tab, wait }
 import ./player { pack_sitting_cat, tally }
 
 type Ear { heard: List<Sound> = [] }
@@ -36,4 +36,13 @@ test "a packed box opens in silence, and the next move is heard" {
   tab.click("Put every wedge back")
   tab.click("Undo")
   expect Speaker.heard == [:shipped, :thud, :held]
+}
+
+test "a wedge that's carried over her ear startles her and clinks once, until it's let go" {
+  tab = open_tab("/")
+  player.carry(tab, (-160, 405), (-110, -190))
+  tab.point_at(player.board, -105, -200)
+  expect tab.count(css("#cat .face.startled")) == 1 and Speaker.heard == [:clink]
+  tab.pointer_up()
+  expect tab.count(css("#cat .face.watchful")) == 1 and Speaker.heard == [:clink]
 }

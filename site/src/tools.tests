@@ -188,3 +188,19 @@ test "whatever keys are pressed, a wedge that has the focus shows it, and no oth
 
   expect times_focused > 40
 }
+
+test "a turn that's refused says why, and isn't a step to undo" {
+  set_time_limit(120s)
+  tab = open_tab("/")
+  click_at(tab, 106, 115)
+  expect tally(tab) == "0 + 6" and tab.is_visible("There's no room for a wedge there.")
+  for x in [-51.0, -6.0] { click_at(tab, x, 215) }
+
+  for key in ["up", "down"] { tab.press(key) }
+
+  expect tab.texts(css(".notice p")) == []
+  tab.press("down")
+  expect tab.is_visible("Another wedge is in the way.") and drawn(tab, "#wedge-1").angle == -90.0
+  tab.click("Undo")
+  expect drawn(tab, "#wedge-1").angle == -95.0 and tab.texts(css(".notice p")) == []
+}

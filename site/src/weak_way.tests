@@ -1,4 +1,4 @@
-import test_tabs { css, open_tab, wait }
+import test_tabs { BrowserTab, css, open_tab, wait }
 import ./foam { Stance }
 import ./player { carry, drawn, pack_sitting_cat_weakly, shown_grip, shows_weak_way }
 import ./vector { Vector }
@@ -62,4 +62,25 @@ test "on any screen, naming the weak way moves nothing that's below the verdict"
     expect tab.bounding_box(css(".verdict")).height == height
     tab.press("ctrl+shift+z")
   }
+}
+
+test "a box shows just one kind of arrow, and a hint takes away only those that are in its way" {
+  set_time_limit(120s)
+  tab = open_tab("/")
+  expect arrow_counts(tab) == (12, 0)
+  pack_sitting_cat_weakly(tab)
+  expect arrow_counts(tab) == (0, 13)
+  tab.press("h")
+  expect tab.is_visible("Do it") and arrow_counts(tab) == (0, 13)
+
+  fresh = open_tab("/", browser: "fresh")
+  player.pack_sitting_cat_by_her_head(fresh)
+  expect arrow_counts(fresh) == (0, 12)
+  fresh.press("h")
+  expect arrow_counts(fresh) == (0, 9)
+}
+
+// An escape's, and then the weak way's.
+fn arrow_counts(tab: BrowserTab) -> (Int, Int) {
+  (tab.count(css(".arrow")), tab.count(css(".weak-arrow")))
 }

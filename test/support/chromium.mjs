@@ -105,12 +105,18 @@ async function openTab(sendToBrowser, address) {
     await settle()
   }
 
-  async function clickAt(place) {
-    const [x, y] = await run((x, y) => {
-      const point = new DOMPoint(x, y).matrixTransform(document.querySelector("#board").getScreenCTM())
-      return [point.x, point.y]
-    }, ...place)
-    await clickScreen(x, y)
+  const onScreen = place => run((x, y) => {
+    const point = new DOMPoint(x, y).matrixTransform(document.querySelector("#board").getScreenCTM())
+    return [point.x, point.y]
+  }, ...place)
+
+  const clickAt = async place => clickScreen(...await onScreen(place))
+
+  // One part of a click or a drag at a place on the board, such as "mousePressed".
+  async function mouse(type, place, button = "left") {
+    const [x, y] = await onScreen(place)
+    await send("Input.dispatchMouseEvent", { type, x, y, button, clickCount: 1 })
+    await settle()
   }
 
   async function press(key, { shift = false } = {}) {
@@ -147,5 +153,5 @@ async function openTab(sendToBrowser, address) {
   await send("Emulation.setDeviceMetricsOverride", { width: 1280, height: 800, deviceScaleFactor: 1, mobile: false })
   await until(() => document.hasFocus() && document.querySelector("#board") !== null)
   await setMedia({})
-  return { send, run, until, texts, setMedia, click, clickScreen, clickAt, press, visitAnotherTab }
+  return { send, run, until, texts, setMedia, click, clickScreen, clickAt, mouse, press, visitAnotherTab }
 }
