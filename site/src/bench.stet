@@ -6,6 +6,7 @@ import ./orders { Number, Order }
 import ./parcel { Parcel }
 import ./shipment { Shipment }
 import ./stockroom
+import ./target
 import ./vector { Vector }
 import ./wedge { Wedge }
 import ./wording
@@ -76,12 +77,10 @@ pub fn press(pointer: Int, drawn: [Stance], at: Vector) {
   if @is_sealed { return }
   if @in_hand is not none and pointer != @pointer_id { return }
   @pointer_id = pointer
-  @in_hand = drag.begin(@settled, @selected, drawn, at).map(begun => {
-    Drag { ..begun, hint: @hint?.place_for(@settled, begun.slot) }
-  })
-
+  pressed = target.of_press(@settled, @selected, drawn, at)
+  @in_hand = pressed.map(it => Drag(@settled, it, at, @hint))
   @selected = @in_hand?.slot
-  is_out_of_foam = @in_hand is none and drag.is_by_outline(@settled, at)
+  is_out_of_foam = @in_hand is none and target.is_by_outline(@settled, at)
   @complaint = if is_out_of_foam { wording.out_of_foam } else { none }
 }
 

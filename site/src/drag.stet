@@ -1,23 +1,12 @@
-// What a press and a drag on the board mean. Nothing changes until the wedge is dropped, so a drag
-// that's interrupted can simply be forgotten.
+// Follows a drag, from the press until it's let go. Nothing changes until the wedge is dropped, so
+// a drag that's interrupted can simply be forgotten.
 import ./foam { Stance }
+import ./hint { Hint }
 import ./parcel { Parcel, fits }
+import ./target { Target, grab_distance }
+import ./tray
 import ./vector { Vector }
 import ./wedge { Refusal, Wedge }
-
-// The knob that turns a wedge is this far behind its tip.
-pub const knob_distance = foam.length + 26.0
-
-pub const knob_radius = 14.0
-
-// The line that's drawn around a knob or a wedge reaches this far beyond it.
-const line_reach = 1.0
-
-const middle_distance = foam.length * 0.6
-const knob_range = knob_distance - foam.length
-const grab_range = 38.0
-const snap_range = 75.0
-const hint_range = 36
 
 // A finger may wobble this far during a tap.
 const tap_range = 8.0
@@ -25,105 +14,37 @@ const tap_range = 8.0
 // A wedge doesn't jump when it's picked up, but drifts under the pointer over this distance.
 const drift_distance = 160.0
 
+// A carried wedge snaps to her outline once its tip is this near.
+const snap_range = 75.0
+
+// A player may bring it to the dashed wedge's tip or to its foam. So it snaps within a circle that
+// reaches from a little ahead of that tip almost to the heel, and has its center between them.
+const hint_center_distance = foam.length * 0.4
+const hint_range = 35.5
+
 pub type Grasp = carry(to_tip: Vector) | turn(wedge: Wedge)
 pub type Aim = against(wedge: Wedge) | adrift(stance: Stance)
 
 // A wedge that's carried close to its `hint` takes that exact place and tilt. A drag that has gone
 // further than a tap isn't one, even if it comes back to its start.
-pub data Drag {
-  slot: Int,
-  grasp: Grasp,
-  start: Vector,
-  at: Vector,
-  hint: Wedge? = none,
-  is_tap: Bool = true,
-}
+pub data Drag { slot: Int, grasp: Grasp, start: Vector, at: Vector, hint: Wedge?, is_tap: Bool }
 
-pub fn resting_stance(parcel: Parcel, slot: Int) -> Stance {
-  if parcel.slots[slot] is some(wedge) { return wedge.stance(parcel.cat) }
-  Stance { tip: Vector { x: F64(2 * slot + 1 - parcel.dealt) * 32.0, y: 366.0 }, angle: -90.0 }
-}
-
-// A press takes hold of the knob or the wedge that it's on, or else of one that's near, or else
-// fetches a spare wedge to the cat's outline.
-// `drawn` has where each slot's wedge is showing, since it may have rocked from where it rests.
-pub fn begin(parcel: Parcel, selected: Int?, drawn: [Stance], at: Vector) -> Drag? {
-  require drawn.size == parcel.dealt
-
-  spec is_on_drawn_knob = selected is some(slot)
-    and parcel.slots.get(slot) is some(some(wedge))
-    and wedge.stance(parcel.cat).behind(knob_distance).distance_to(at) <= knob_radius + 1.0
-  claim if is_on_drawn_knob {
-    result is some(held) and held.slot == selected and held.grasp is :turn(_)
+pub fn Drag.new(parcel: Parcel, pressed: Target, at: Vector, hint: Hint?) -> Drag {
+  // A knob turns its own wedge, and any other wedge that's pressed is carried.
+  claim match pressed {
+    :knob(slot, _) => result.slot == slot and result.grasp is :turn(_)
+    :foam(slot) | :spare(slot) => result.slot == slot and result.grasp is :carry(_)
   }
 
-  // Any other press on foam carries the wedge that it's deepest in.
-  claim every stance in drawn {
-    if not is_on_drawn_knob and stance.depth_of(at) >= -1.0 {
-      result is some(held)
-        and held.grasp is :carry(_)
-        and drawn.get(held.slot) is some(taken)
-        and taken.depth_of(at) >= stance.depth_of(at)
-    }
+  claim result.is_tap
+
+  (slot, grasp) = match pressed {
+    :knob(slot, wedge) => (slot, Grasp.turn(wedge))
+    :foam(slot) => (slot, Grasp.carry(tray.resting_stance(parcel, slot).tip - at))
+    :spare(slot) => (slot, Grasp.carry(Vector {}))
   }
 
-  claim if result is some(held) { held.is_tap }
-
-  resting = List.filled_by(parcel.dealt, slot => resting_stance(parcel, slot))
-
-  // A wedge that has rocked away can still be taken where it rests, since the press brings it back.
-  pressed = foam_under(drawn, at) else foam_under(resting, at)
-  if selected is some(slot) and parcel.slots[slot] is some(wedge) {
-    distance = wedge.stance(parcel.cat).behind(knob_distance).distance_to(at)
-    if distance <= knob_radius + line_reach or (pressed is none and distance < knob_range) {
-      return Drag { slot, grasp: :turn(wedge), start: at, at }
-    }
-  }
-
-  if (pressed else slot_near(resting, at)) is some(slot) {
-    return Drag { slot, grasp: :carry(resting[slot].tip - at), start: at, at }
-  }
-
-  if not is_by_outline(parcel, at) { return none }
-  Drag { slot: try parcel.spare(), grasp: :carry(Vector {}), start: at, at }
-}
-
-pub fn is_by_outline(parcel: Parcel, point: Vector) -> Bool {
-  parcel.cat.spots.any(spot => spot.at.distance_to(point) < grab_range)
-}
-
-// Two wedges' lines may overlap, so this is the one that the point is deepest in.
-fn foam_under(stances: [Stance], point: Vector) -> Int? {
-  claim every stance in stances {
-    if stance.depth_of(point) >= -line_reach {
-      result is some(slot)
-        and stances.get(slot) is some(taken)
-        and taken.depth_of(point) >= stance.depth_of(point)
-    }
-  }
-
-  var deepest: Int? = none, most = -line_reach
-  for slot, stance in stances {
-    invariant match deepest {
-      some(found) => stances.get(found) is some(taken) and taken.depth_of(point) == most
-      none => most == -line_reach
-    }
-
-    depth = stance.depth_of(point)
-    if depth >= most { (deepest, most) = (slot, depth) }
-  }
-
-  deepest
-}
-
-fn slot_near(stances: [Stance], point: Vector) -> Int? {
-  var nearest: Int? = none, least = grab_range
-  for slot, stance in stances {
-    distance = stance.behind(middle_distance).distance_to(point)
-    if distance < least { (nearest, least) = (slot, distance) }
-  }
-
-  nearest
+  Drag { slot, grasp, start: at, at, hint: hint?.place_for(parcel, slot), is_tap: true }
 }
 
 pub fn Drag.moved(self, at: Vector) -> Drag {
@@ -133,9 +54,7 @@ pub fn Drag.moved(self, at: Vector) -> Drag {
 }
 
 pub fn Drag.aim(self, parcel: Parcel) -> Aim {
-  is_wobble = @is_tap and @grasp is :carry(_)
-  is_unmoved = @at == @start and (@is_tap or @hint is none)
-  if (is_wobble or is_unmoved) and parcel.slots[@slot] is some(wedge) { return :against(wedge) }
+  if parcel.slots[@slot] is some(wedge) and @stays_put() { return :against(wedge) }
   match @grasp {
     :carry(to_tip) => @carried(parcel, to_tip)
     :turn(wedge) => {
@@ -146,23 +65,31 @@ pub fn Drag.aim(self, parcel: Parcel) -> Aim {
   }
 }
 
+// Whether a wedge that's already placed is left exactly where it is.
+fn Drag.stays_put(self) -> Bool {
+  is_at_start = @at == @start
+  match @grasp {
+    :turn(_) => is_at_start
+
+    // A hint may only turn a wedge, and carrying it off and back is then the way to follow it.
+    :carry(_) => @is_tap or (is_at_start and @hint is none)
+  }
+}
+
 fn Drag.carried(self, parcel: Parcel, to_tip: Vector) -> Aim {
   tip = @at + to_tip * max(0.0, 1.0 - @at.distance_to(@start) / drift_distance)
-  if @hint is some(hint) and distance_to_hint(parcel, hint, tip) < hint_range {
-    return :against(hint)
-  }
-
+  if @hint is some(hint) and is_near_hint(parcel, hint, tip) { return :against(hint) }
   if parcel.cat.depth_of(tip) > -snap_range {
     spot = parcel.cat.nearest_spot(tip)
     return :against(Wedge { spot, tilt: parcel.slots[@slot]?.tilt else 0 })
   }
 
   angle = (-@at).degrees()
-  :adrift(Stance { tip: @at + vector.heading(angle) * middle_distance, angle })
+  :adrift(Stance { tip: @at + vector.heading(angle) * grab_distance, angle })
 }
 
-fn distance_to_hint(parcel: Parcel, hint: Wedge, point: Vector) -> Int {
-  vector.rounded(hint.stance(parcel.cat).behind(foam.length * 0.4).distance_to(point))
+fn is_near_hint(parcel: Parcel, hint: Wedge, point: Vector) -> Bool {
+  hint.stance(parcel.cat).behind(hint_center_distance).distance_to(point) < hint_range
 }
 
 pub fn Drag.stance(self, parcel: Parcel) -> Stance {

@@ -1,10 +1,11 @@
 // Draws the tray and the wedges, wherever each one is.
 import ./bench
-import ./drag
 import ./foam { Stance, half_width, length }
 import ./focus
 import ./shaker
 import ./svg_text
+import ./target { knob_distance, knob_radius }
+import ./tray
 import ./vector { Vector }
 import ./wedge { Wedge, max_tilt }
 import ./wording
@@ -44,7 +45,7 @@ pub fn stances() -> List<Stance> { List.filled_by(bench.packing.dealt, slot => s
 
 fn stance_of(slot: Int) -> Stance {
   if bench.in_hand?.slot == slot and bench.hand_stance is some(stance) { return stance }
-  resting = drag.resting_stance(bench.packing, slot)
+  resting = tray.resting_stance(bench.packing, slot)
   shaker.acted?.stance(resting, shaker.travel) else resting
 }
 
@@ -78,8 +79,8 @@ view Piece(slot: Int, stance: Stance) {
 
 // The handle that turns a wedge.
 view Knob(stance: Stance) {
-  <g class="knob" transform={svg_text.transform(stance.behind(drag.knob_distance), stance.angle)}>
-    <circle r={drag.knob_radius}/>
+  <g class="knob" transform={svg_text.transform(stance.behind(knob_distance), stance.angle)}>
+    <circle r={knob_radius}/>
     <path class="chevrons" d="M-4-3 0-8 4-3M-4 3 0 8 4 3"/>
   </g>
 }
@@ -87,10 +88,10 @@ view Knob(stance: Stance) {
 // The knob's stem, and how far it can go. These can't be pressed, so they lie under the wedges.
 view Track(wedge: Wedge) {
   live stance = wedge.stance(bench.packing.cat)
-  live end = Stance { tip: Vector {}, angle: F64(max_tilt) }.behind(drag.knob_distance)
+  live end = Stance { tip: Vector {}, angle: F64(max_tilt) }.behind(knob_distance)
 
   <g class="track" transform={svg_text.transform(@stance.tip, @stance.angle - F64(wedge.tilt))}>
-    radius = drag.knob_distance
+    radius = knob_distance
     <path class="arc" d="M{@end.x} {@end.y}A{radius} {radius} 0 0 0 {@end.x} {-@end.y}"/>
     <path class="stem" transform="rotate({wedge.tilt})" d="M{-radius} 0H{-length}"/>
   </g>
