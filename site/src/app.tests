@@ -1,5 +1,5 @@
 import test_tabs { css, open_tab, wait }
-import ./player
+import ./player { place, the_four }
 
 with test_tabs
 
@@ -51,7 +51,7 @@ test "the help lists every tool that has a key, however narrow the window is" {
 test "it fits a phone, where shipping brings the box back into view" {
   tab = open_tab("/")
   tab.resize(360, 640)
-  player.pack_sitting_cat(tab)
+  place(tab, the_four)
   tab.click("Ship her")
   wait(1.3s)
   expect not tab.overflows_horizontally(css("html"))
@@ -62,7 +62,7 @@ test "on a phone that's held sideways, the box and the tray fit the screen" {
   tab = open_tab("/")
   tab.resize(640, 360)
   expect tab.bounding_box(player.board).height <= 360.0
-  player.pack_sitting_cat(tab)
+  place(tab, the_four)
   tab.click("Ship her")
   wait(1.3s)
   expect tab.bounding_box(css(".label")).y >= 0.0 and not tab.overflows_horizontally(css(".label"))

@@ -1,7 +1,7 @@
 import test_tabs { BrowserTab, css, open_tab, wait }
 import ./player {
-  Hand, board, carry, charges, click_at, drag, drawn, is_wedge_at, selected, shown_grip, stances,
-  tally,
+  Hand, board, carry, charges, click_at, drag, drawn, is_wedge_at, place, selected, shown_grip,
+  stances, tally, the_four, the_weak_four,
 }
 import ./ruler
 import ./vector { Vector }
@@ -34,7 +34,7 @@ test "a wedge stays put when it's clicked, slides when it's dragged, and can be 
 test "a press that wobbles only selects a wedge, but a drag that comes back near its start moves it" {
   set_time_limit(120s)
   tab = open_tab("/")
-  player.pack_sitting_cat(tab)
+  place(tab, the_four)
   drag(tab, (-99, 246), (-94, 246))
   expect tab.attribute(css(".wedge.selected"), "id") == "wedge-0"
   expect drawn(tab, "#wedge-0").tip == Vector { x: -99.0, y: 210.0 } and shown_grip(tab) == 15
@@ -47,7 +47,7 @@ test "a press that wobbles only selects a wedge, but a drag that comes back near
 test "a finger that wobbles on any wedge leaves the hint showing" {
   set_time_limit(120s)
   tab = open_tab("/")
-  player.pack_sitting_cat_weakly(tab)
+  place(tab, the_weak_four)
   tab.press("h")
   for x in [-51.0, 40.0] {
     tab.finger_down(board, x, 246)
@@ -84,10 +84,7 @@ test "the knob turns a wedge about its tip, by up to 30 degrees" {
 
 test "there's no seventh wedge" {
   tab = open_tab("/")
-  for (x, y) in [(-100, 215), (-40, 215), (30, 215), (-125, 0), (65, 0), (-160, 80), (-168, 160)] {
-    click_at(tab, F64(x), F64(y))
-  }
-
+  place(tab, [(-100, 215), (-40, 215), (30, 215), (-125, 0), (65, 0), (-160, 80), (-168, 160)])
   expect tally(tab) == "6 + 0"
   expect tab.is_visible("The tray is empty. Move a wedge that's already in the box.")
 }
@@ -106,7 +103,7 @@ test "a second finger is ignored, and a touch that's interrupted changes nothing
 
 test "a click that selects a wedge doesn't pull it onto a hint" {
   tab = open_tab("/")
-  player.pack_sitting_cat_weakly(tab)
+  place(tab, the_weak_four)
   tab.press("h")
   tuned = drawn(tab, "#wedge-0")
   expect drawn(tab, ".hint").tip == tuned.tip
@@ -116,7 +113,7 @@ test "a click that selects a wedge doesn't pull it onto a hint" {
 
 test "a wedge that's carried off and back snaps to a hint that only turns it" {
   tab = open_tab("/")
-  player.pack_sitting_cat_weakly(tab)
+  place(tab, the_weak_four)
   tab.press("h")
   dashed = drawn(tab, ".hint")
   carry(tab, (-51, 250), (-120, 250))
@@ -127,8 +124,7 @@ test "a wedge that's carried off and back snaps to a hint that only turns it" {
 
 test "any wedge from the tray snaps to a hint that adds one, but none from the box does" {
   tab = open_tab("/")
-  for (x, y) in [(-100.0, 215.0), (40.0, 215.0), (-125.0, 0.0)] { click_at(tab, x, y) }
-
+  place(tab, the_four[..3])
   tab.press("h")
   dashed = drawn(tab, ".hint")
   carry(tab, (-100, 250), (dashed.tip.x, dashed.tip.y))
@@ -137,14 +133,14 @@ test "any wedge from the tray snaps to a hint that adds one, but none from the b
   tab.pointer_up()
   expect is_wedge_at(tab, 0, -100, 210) and drawn(tab, ".hint") == dashed
   drag(tab, (160, 405), (dashed.tip.x, dashed.tip.y))
-  expect drawn(tab, "#wedge-5") == dashed and player.shown_grip(tab) == 19
+  expect drawn(tab, "#wedge-5") == dashed and shown_grip(tab) == 19
 }
 
 test "a press on a wedge takes it though another's knob is near, and that knob is on top" {
   set_time_limit(120s)
   hand = each(Hand.all)
   tab = open_tab("/")
-  player.pack_sitting_cat_weakly(tab)
+  place(tab, the_weak_four)
   click_at(tab, -87, -78)
   tab.press("h")
   before = stances(tab)
@@ -167,10 +163,7 @@ test "a press on a wedge takes it though another's knob is near, and that knob i
 test "a press on a wedge's corner takes it, though its neighbor's middle is nearer" {
   set_time_limit(120s)
   tab = open_tab("/")
-  for (x, y) in [(-100, 215), (40, 215), (-125, 0), (56, -12), (33, -88)] {
-    click_at(tab, F64(x), F64(y))
-  }
-
+  place(tab, [(-100, 215), (40, 215), (-125, 0), (56, -12), (33, -88)])
   tab.press("escape")
   each(Hand.all).tap(tab, 75, -47)
   expect selected(tab) == "wedge-4"
@@ -182,10 +175,7 @@ test "a press on a wedge's corner takes it, though its neighbor's middle is near
 // Three wedges along her base, as close as they'll go, and one on each shoulder.
 fn open_crowded_box() -> BrowserTab {
   tab = open_tab("/")
-  for (x, y) in [(-51, 215), (-6, 215), (39, 215), (-125, 0), (-87, -78)] {
-    click_at(tab, F64(x), F64(y))
-  }
-
+  place(tab, [(-51, 215), (-6, 215), (39, 215), (-125, 0), (-87, -78)])
   expect tally(tab) == "5 + 1"
   tab
 }
@@ -220,8 +210,7 @@ test "a wedge that has rocked aside is taken where it's drawn, right to the line
   set_time_limit(120s)
   tab = open_tab("/")
   tab.set_frame_rate(10)
-  for (x, y) in [(-125.0, 0.0), (-140.0, 45.0), (-22.0, -180.0)] { click_at(tab, x, y) }
-
+  place(tab, [(-125.0, 0.0), (-140.0, 45.0), (-22.0, -180.0)])
   tab.press("escape")
   resting = stances(tab)
   tab.click(css(".jolt[aria-label^='Jolt up']"))
@@ -252,8 +241,7 @@ test "the first antique's five wedges lie evenly about the middle of the tray" {
 test "a carried wedge snaps to the dashed one just while it's within range" {
   set_time_limit(120s)
   tab = open_tab("/")
-  for (x, y) in [(-100.0, 215.0), (40.0, 215.0), (-125.0, 0.0)] { click_at(tab, x, y) }
-
+  place(tab, the_four[..3])
   tab.press("h")
   dashed = drawn(tab, ".hint")
   expect dashed.tip == Vector { x: 36.0, y: -41.0 }
@@ -267,7 +255,7 @@ test "a carried wedge snaps to the dashed one just while it's within range" {
 
 test "with the four in place she's content, and a screen reader hears how each wedge pushes" {
   tab = open_tab("/")
-  player.pack_sitting_cat(tab)
+  place(tab, the_four)
   expect tab.count(css("#cat .face.content")) == 1
   expect List.filled_by(6, slot => tab.name_of(css("#wedge-{slot}"))) == [
     "Wedge 1, pushing up",

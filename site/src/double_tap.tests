@@ -1,6 +1,6 @@
 import random
 import test_tabs { BoundingBox, BrowserTab, css, open_blank_tab, wait }
-import ./player { Hand, charges, pack_sitting_cat, ship, shown_grip, tally }
+import ./player { Hand, charges, place, ship, shown_grip, tally, the_four, the_weak_four }
 import ./vector { Vector }
 
 with test_tabs
@@ -50,7 +50,7 @@ test "a double tap or click on Repack her opens the box as it was" {
   set_time_limit(120s)
   (hand, width, height, x) = each((Hand.finger, 390, 664, 0.0), (Hand.mouse, 1280, 800, -45.0))
   tab = open_screen(hand, width, height)
-  pack_sitting_cat(tab)
+  place(tab, the_four)
   ship(tab)
   tap_twice(tab, hand, middle_of(tab, "Repack her") + Vector { x }, 150ms)
   expect tab.is_enabled("Ship her") and tally(tab) == "4 + 2"
@@ -63,7 +63,7 @@ test "a double tap or click on Repack her opens the box as it was" {
 test "a double tap on Next cat doesn't press on the new cat" {
   set_time_limit(120s)
   tab = open_phone()
-  pack_sitting_cat(tab)
+  place(tab, the_four)
   ship(tab)
   tap_twice(tab, :finger, middle_of(tab, "Next cat"), 430ms)
   expect tab.is_visible("Order 2, to Santa Fe") and tally(tab) == "0 + 6"
@@ -84,7 +84,7 @@ test "a double tap on Ship her, which scrolls the box under the finger, keeps th
 test "a tap that's elsewhere, or later, still counts after a button" {
   set_time_limit(120s)
   tab = open_phone()
-  pack_sitting_cat(tab)
+  place(tab, the_four)
   ship(tab)
   button = middle_of(tab, "Repack her")
   if each(true, false) {
@@ -102,7 +102,7 @@ test "a tap that's elsewhere, or later, still counts after a button" {
 test "quick taps on one tool all count" {
   set_time_limit(120s)
   tab = open_phone()
-  player.pack_sitting_cat_weakly(tab)
+  place(tab, the_weak_four)
   Hand.finger.tap(tab, -51, 246)
   tap_twice(tab, :finger, middle_of(tab, "Turn the wedge counterclockwise"), 150ms)
   expect player.drawn(tab, "#wedge-0").angle == -100.0 and shown_grip(tab) == 11
@@ -112,7 +112,7 @@ test "a second tap on a wedge selects it only beyond half a second or 40 pixels"
   set_time_limit(120s)
   hand = each(Hand.all)
   tab = open_screen(hand, 390, 664)
-  pack_sitting_cat(tab)
+  place(tab, the_four)
   on_wedge = middle_of(tab, css("#wedge-0"))
   for (gap, pixels, counts) in [(490ms, 39.0, false), (510ms, 39.0, true), (0ms, 41.0, true)] {
     ship(tab)
@@ -126,7 +126,7 @@ test "a second tap on a wedge selects it only beyond half a second or 40 pixels"
 test "a button that's pressed by a key doesn't hold up a tap" {
   set_time_limit(120s)
   tab = open_phone()
-  pack_sitting_cat(tab)
+  place(tab, the_four)
   ship(tab)
   button = middle_of(tab, "Repack her")
   tab.press_in("Repack her", "enter")
@@ -172,7 +172,7 @@ test "whichever button is tapped, a second tap that lands on the board does noth
   (hand, width, height) =
     each((Hand.finger, 390, 664), (Hand.finger, 667, 331), (Hand.mouse, 1280, 800))
   tab = open_screen(hand, width, height)
-  pack_sitting_cat(tab)
+  place(tab, the_four)
   var rng = random.new(width), landed = 0
   for button in tour {
     wait(1.3s)

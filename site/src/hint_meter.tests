@@ -1,6 +1,8 @@
 import random
 import test_tabs { BrowserTab, css, open_blank_tab, open_tab, wait }
-import ./player { charges, choose, click_at, earned, pack_sitting_cat_weakly, ship, tally }
+import ./cat { Cat }
+import ./vector { Vector }
+import ./player { charges, choose, click_at, earned, place, ship, tally, the_weak_four }
 
 with test_tabs
 
@@ -9,7 +11,7 @@ fn hints(tab: BrowserTab) -> Text { tab.texts(css(".charge dt"))[2] }
 test "a new hint costs a dollar, but asking again is free, and so is having three stars" {
   set_time_limit(120s)
   tab = open_tab("/")
-  pack_sitting_cat_weakly(tab)
+  place(tab, the_weak_four)
   expect tab.texts(css(".charge dt"))
     == ["Packing fee", "4 wedges at $3", "0 hints at $1", "Tip", "You keep"]
   expect charges(tab) == "$20 −$12 $0 $0 $8"
@@ -43,7 +45,7 @@ test "four hints from an empty box cost four dollars and no stars, and the next 
 test "Undo, emptying the box and reloading give no hint back" {
   set_time_limit(120s)
   tab = open_tab("/")
-  pack_sitting_cat_weakly(tab)
+  place(tab, the_weak_four)
   tab.press("h")
   for button in ["Do it", "Undo", "Put every wedge back", "Undo"] {
     tab.click(button)
@@ -62,7 +64,7 @@ test "Undo, emptying the box and reloading give no hint back" {
 test "a hint that's taken while repacking is paid for, and stays on her bill" {
   set_time_limit(120s)
   tab = open_tab("/")
-  pack_sitting_cat_weakly(tab)
+  place(tab, the_weak_four)
   ship(tab)
   expect earned(tab) == "Earned $8" and tab.is_enabled("Order 1, Duchess, 2 stars")
   tab.press_in("Repack her", "enter")
@@ -87,7 +89,7 @@ fn waste_hints(tab: BrowserTab, count: Int) {
 test "hints take no more than the bill leaves, and take the rest once there's more" {
   set_time_limit(120s)
   tab = open_tab("/")
-  pack_sitting_cat_weakly(tab)
+  place(tab, the_weak_four)
   click_at(tab, -168, 130)
   click_at(tab, -22, -180)
   expect charges(tab) == "$20 −$18 $0 $0 $2"
@@ -106,7 +108,7 @@ test "hints take no more than the bill leaves, and take the rest once there's mo
 test "a new star goes on the shelf even if hints made it pay less, and the money stays" {
   set_time_limit(120s)
   tab = open_tab("/")
-  pack_sitting_cat_weakly(tab)
+  place(tab, the_weak_four)
   ship(tab)
   tab.press_in("Repack her", "enter")
   waste_hints(tab, 4)
@@ -121,7 +123,7 @@ test "a new star goes on the shelf even if hints made it pay less, and the money
 test "hints from two tabs all count" {
   set_time_limit(120s)
   first = open_tab("/")
-  pack_sitting_cat_weakly(first)
+  place(first, the_weak_four)
   second = open_tab("/")
   expect tally(second) == "4 + 2"
   for tab in [first, second] { tab.press("h") }
@@ -132,12 +134,11 @@ test "hints from two tabs all count" {
   }
 }
 
-const weak_four: List<(Int, Int)> = [(427, 0), (397, 0), (531, 0), (153, 0)]
-
 // Opens the page on Duchess, with the weak four already in her box.
 fn open_weak_four() -> BrowserTab {
-  tab = open_blank_tab()
-  tab.store(:local, "box/1", player.box_of(weak_four))
+  (tab, cat) = (open_blank_tab(), Cat(:sitting))
+  spots = the_weak_four.map(((x, y)) => cat.nearest_spot(Vector { x, y }))
+  tab.store(:local, "box/1", player.box_of(spots.map(spot => (spot, 0))))
   tab.visit("/")
   tab
 }
@@ -273,7 +274,7 @@ test "whatever two tabs do, each hint that appears is counted once, on its own o
 test "a hint that's asked for as the box slides away costs nothing, until she's called back" {
   set_time_limit(120s)
   tab = open_tab("/")
-  pack_sitting_cat_weakly(tab)
+  place(tab, the_weak_four)
   ship(tab)
   tab.click("Repack her")
   tab.click("Order 2, Biscuit, 0 stars")

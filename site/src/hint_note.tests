@@ -1,6 +1,7 @@
 import test_tabs { BrowserTab, css, open_tab, wait }
 import ./player {
-  click_at, drawn, pack_sitting_cat, pack_sitting_cat_weakly, shown_grip, shows_weak_way, tally,
+  click_at, drawn, place, shown_grip, shows_weak_way, tally, the_four, the_four_by_her_head,
+  the_weak_four,
 }
 import ./vector { Vector }
 
@@ -17,7 +18,7 @@ fn offers_no_move(tab: BrowserTab) -> Bool {
 test "a hint turns one wedge of the weak four, and doing it is one ordinary move" {
   set_time_limit(120s)
   tab = open_tab("/")
-  pack_sitting_cat_weakly(tab)
+  place(tab, the_weak_four)
   for _ in 0..2 { tab.click("Show a hint for $1") }
 
   dashed = drawn(tab, ".hint")
@@ -41,7 +42,7 @@ test "a hint turns one wedge of the weak four, and doing it is one ordinary move
 test "only the marked wedge snaps to the dashed one, and an abandoned drag leaves the hint" {
   set_time_limit(120s)
   tab = open_tab("/")
-  player.pack_sitting_cat_by_her_head(tab)
+  place(tab, the_four_by_her_head)
   tab.press("h")
   dashed = drawn(tab, ".hint")
   expect dashed.tip == Vector { x: 56.0, y: -12.0 } and marked(tab) == "wedge-3"
@@ -61,8 +62,7 @@ test "only the marked wedge snaps to the dashed one, and an abandoned drag leave
 
 test "a hint adds the fourth wedge, by keys alone" {
   tab = open_tab("/")
-  for (x, y) in [(-100.0, 215.0), (40.0, 215.0), (-125.0, 0.0)] { click_at(tab, x, y) }
-
+  place(tab, the_four[..3])
   expect tab.is_visible("She's loose!") and not shows_weak_way(tab)
   tab.press("d")
   expect tally(tab) == "3 + 3" and tab.texts(css(".charge:last-child dd")) == ["—"]
@@ -78,7 +78,7 @@ test "a hint adds the fourth wedge, by keys alone" {
 test "a hint puts back a fifth wedge, and outlasts a click and a refused drop, but not Undo" {
   set_time_limit(120s)
   tab = open_tab("/")
-  pack_sitting_cat(tab)
+  place(tab, the_four)
   click_at(tab, -168, 130)
   expect shown_grip(tab) == 15 and not shows_weak_way(tab)
   tab.press("h")
@@ -93,7 +93,7 @@ test "a hint puts back a fifth wedge, and outlasts a click and a refused drop, b
 
 test "arrows make way for the dashed wedge, whether she's held or loose" {
   tab = open_tab("/")
-  player.pack_sitting_cat_by_her_head(tab)
+  place(tab, the_four_by_her_head)
   is_loose = each(false, true)
   if is_loose {
     tab.click("Undo")
@@ -136,7 +136,7 @@ test "hints lead to three stars from an empty box, and from a full one" {
   tab = open_tab("/")
   expect do_every_hint(tab) == 4 and tab.count(css(".met")) == 3
   tab.click("Put every wedge back")
-  pack_sitting_cat_weakly(tab)
+  place(tab, the_weak_four)
   click_at(tab, -168, 130)
   click_at(tab, -22, -180)
   expect tally(tab) == "6 + 0"
@@ -146,7 +146,7 @@ test "hints lead to three stars from an empty box, and from a full one" {
 test "a hint is for this tab's box and saves no wedge, but doing it is saved" {
   set_time_limit(120s)
   first = open_tab("/")
-  pack_sitting_cat_weakly(first)
+  place(first, the_weak_four)
   second = open_tab("/")
   expect tally(second) == "4 + 2"
   second.click("Put every wedge back")
@@ -162,7 +162,7 @@ test "a hint is for this tab's box and saves no wedge, but doing it is saved" {
 
 test "a hint that's asked for or done during a drag is for the box as it was before" {
   tab = open_tab("/")
-  pack_sitting_cat_weakly(tab)
+  place(tab, the_weak_four)
   for key in ["h", "d"] {
     player.carry(tab, (40, 250), (-290, -250))
     expect tally(tab) == "3 + 3"
@@ -182,7 +182,7 @@ test "a hint goes when she's shipped or another order opens, but not when shippi
   tab.click("Order 1, Duchess, 2 stars")
   wait(1s)
   expect words(tab) == "" and offers_no_move(tab)
-  pack_sitting_cat_weakly(tab)
+  place(tab, the_weak_four)
   tab.press("h")
   tab.click("Ship her")
   tab.press("h")
@@ -194,7 +194,7 @@ test "a hint goes when she's shipped or another order opens, but not when shippi
 test "on any phone, the words, the button and both wedges are on the screen at once" {
   set_time_limit(120s)
   tab = open_tab("/")
-  player.pack_sitting_cat_by_her_head(tab)
+  place(tab, the_four_by_her_head)
   for (width, height) in [
     (320, 480), (360, 640), (412, 915), (568, 320), (640, 360), (844, 390), (932, 430),
   ] {

@@ -51,22 +51,19 @@ pub fn is_wedge_at(tab: BrowserTab, slot: Int, x: F64, y: F64) -> Bool {
   drawn(tab, "#wedge-{slot}").tip.distance_to(Vector { x, y }) < 4.0
 }
 
-// This puts two wedges under the first cat, and one on each shoulder.
-pub fn pack_sitting_cat(tab: BrowserTab) {
-  for (x, y) in [(-100.0, 215.0), (40.0, 215.0), (-125.0, 0.0), (65.0, 0.0)] { click_at(tab, x, y) }
-}
+// Duchess's packings, as places to tap. This has two wedges under her, and one on each shoulder.
+pub const the_four: List<(F64, F64)> = [(-100.0, 215.0), (40.0, 215.0), (-125.0, 0.0), (65.0, 0.0)]
 
 // The same, but with the two that are under her too close together for a firm grip.
-pub fn pack_sitting_cat_weakly(tab: BrowserTab) {
-  for (x, y) in [(-51.0, 215.0), (40.0, 215.0), (-125.0, 0.0), (65.0, 0.0)] { click_at(tab, x, y) }
-}
+pub const the_weak_four: List<(F64, F64)> = [(-51.0, 215.0)] + the_four[1..]
 
-// Two wedges under the first cat, one at her left side and one on her head, which only just stop
-// her from sliding right.
-pub fn pack_sitting_cat_by_her_head(tab: BrowserTab) {
-  for (x, y) in [(-93.0, 215.0), (57.0, 215.0), (-166.0, 112.0), (-22.0, -180.0)] {
-    click_at(tab, x, y)
-  }
+// Two under her, one at her left side and one on her head, which only just stop her sliding right.
+pub const the_four_by_her_head: List<(F64, F64)> = [
+  (-93.0, 215.0), (57.0, 215.0), (-166.0, 112.0), (-22.0, -180.0),
+]
+
+pub fn place(tab: BrowserTab, taps: [(F64, F64)]) {
+  for (x, y) in taps { click_at(tab, x, y) }
 }
 
 // The grip that's on the slip.

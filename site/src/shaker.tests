@@ -3,7 +3,7 @@ import test_tabs { BrowserTab, css, open_tab, wait }
 import ./cat { Cat }
 import ./foam { Stance }
 import ./parcel { Parcel }
-import ./player { carry, click_at, drawn }
+import ./player { carry, click_at, drawn, place, the_four }
 import ./ruler { depth_in }
 import ./vector { Vector }
 import ./wedge { Wedge }
@@ -56,7 +56,7 @@ test "she keeps still while a wedge is in hand, and for good once she's held" {
   expect furthest(tab) == at_rest
   tab.pointer_up()
   expect furthest(tab) != at_rest
-  player.pack_sitting_cat(tab)
+  place(tab, the_four)
   expect tab.is_visible("She's held.") and tab.is_visible("6 of 6 jolts held")
   expect furthest(tab) == at_rest and tab.count(css(".arrow")) == 0
 }

@@ -1,6 +1,6 @@
 import random
 import test_tabs { css, open_tab, wait }
-import ./player { click_at, open_at_order, pack_sitting_cat, tally }
+import ./player { click_at, open_at_order, place, tally, the_four }
 
 with test_tabs
 
@@ -8,8 +8,8 @@ test "shipping fills in the shelf, in another tab too, and a worse try takes not
   other = open_tab("/")
   tab = open_tab("/")
   expect tab.is_disabled("Order 2, Biscuit, 0 stars")
-  pack_sitting_cat(tab)
-  pack_sitting_cat(other)
+  place(tab, the_four)
+  place(other, the_four)
   click_at(other, -168, 130)
   tab.click("Ship her")
   other.click("Ship her")

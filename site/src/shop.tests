@@ -1,13 +1,12 @@
 import test_tabs { css, open_tab, wait }
-import ./player { charges, click_at, pack_sitting_cat, tally }
+import ./player { charges, click_at, place, tally, the_four }
 
 with test_tabs
 
 test "a loose cat isn't shipped, however many wedges she has" {
   tab = open_tab("/")
   places = [(-100.0, 215.0), (-30.0, 215.0), (40.0, 215.0), (-125.0, 0.0), (-160.0, 80.0)]
-  for (x, y) in places[..each(0, 5)] { click_at(tab, x, y) }
-
+  place(tab, places[..each(0, 5)])
   tab.click("Ship her")
   expect tab.is_visible("She'd arrive in pieces! Block every escape first.")
   expect tab.count(css(".label")) == 0 and tab.stored(:local, "ledger") is none
@@ -19,7 +18,7 @@ test "the bill charges for each wedge, and adds the tip once the grip is firm" {
   click_at(tab, -100, 215)
   expect charges(tab) == "$20 −$3 $0 $0 —" and tab.is_visible("1 wedge at $3")
   expect tab.texts(css(".grip h3")) == ["Grip 0 15 earns a $4 tip"]
-  pack_sitting_cat(tab)
+  place(tab, the_four)
   expect charges(tab) == "$20 −$12 $0 $4 $12"
   player.carry(tab, (-100, 250), (-290, -250))
   expect charges(tab) == "$20 −$9 $0 $0 —"
@@ -28,7 +27,7 @@ test "the bill charges for each wedge, and adds the tip once the grip is firm" {
 test "the slip shows which stars she'd earn, and a narrow hold gets no tip" {
   tab = open_tab("/")
   expect tab.count(css(".met")) == 0
-  pack_sitting_cat(tab)
+  place(tab, the_four)
   expect tab.texts(css(".met .aim")) == ["Held still", "Four wedges", "Firm grip"]
 
   // Sampling 600,000 motions against these contacts gives grips of 15.7 and 5.6.
@@ -48,7 +47,7 @@ test "the slip shows which stars she'd earn, and a narrow hold gets no tip" {
 test "a held cat is shipped, and the next comes in a new pose with fresh wedges" {
   tab = open_tab("/")
   first_outline = tab.attribute(css("#cat .rim"), "d")
-  pack_sitting_cat(tab)
+  place(tab, the_four)
   tab.click("Ship her")
   wait(1.3s)
   expect tab.is_visible("Duchess is off to Portland!") and tab.is_disabled("Shipped")
@@ -65,7 +64,7 @@ test "a held cat is shipped, and the next comes in a new pose with fresh wedges"
 
 test "shipping in the middle of a drag records the box that's sealed, and not the one that showed" {
   tab = open_tab("/")
-  pack_sitting_cat(tab)
+  place(tab, the_four)
   click_at(tab, -168, 130)
   player.carry(tab, (-200, 128), (-290, -250))
   expect tally(tab) == "4 + 2"
@@ -77,7 +76,7 @@ test "shipping in the middle of a drag records the box that's sealed, and not th
 test "a cat can be repacked with her wedges as they were, even if nothing can be saved" {
   tab = open_tab("/")
   tab.set_storage_full(true)
-  pack_sitting_cat(tab)
+  place(tab, the_four)
   click_at(tab, -168, 130)
   tab.click("Ship her")
   wait(1.3s)

@@ -1,5 +1,5 @@
 import test_tabs { css, open_tab, wait }
-import ./player { pack_sitting_cat, tally }
+import ./player { place, tally, the_four }
 
 type Ear { heard: List<Sound> = [] }
 
@@ -11,7 +11,7 @@ with test_tabs, Speaker = Ear {}
 
 test "each wedge thuds, a hold chimes and shipping has a fanfare, unless the sound is off" {
   tab = open_tab("/")
-  pack_sitting_cat(tab)
+  place(tab, the_four)
   tab.click("Ship her")
   expect Speaker.heard == [:thud, :thud, :thud, :thud, :held, :shipped]
   tab.click("Turn the sound off")
@@ -22,7 +22,7 @@ test "each wedge thuds, a hold chimes and shipping has a fanfare, unless the sou
 
 test "a packed box opens in silence, and the next move is heard" {
   tab = open_tab("/")
-  pack_sitting_cat(tab)
+  place(tab, the_four)
   Speaker.heard = []
   tab.reload()
   expect tally(tab) == "4 + 2" and Speaker.heard == []

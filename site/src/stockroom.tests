@@ -3,7 +3,7 @@ import test_tabs { BrowserTab, becomes_true, css, open_tab, role, wait }
 import ./cat { Cat }
 import ./foam { Stance }
 import ./player {
-  box_of, choose, click_at, drawn, earned, open_at_order, pack_sitting_cat, ship, tally,
+  box_of, choose, click_at, drawn, earned, open_at_order, place, ship, tally, the_four,
 }
 import ./vector { Vector }
 
@@ -25,8 +25,7 @@ fn wedges(tab: BrowserTab) -> List<Stance> {
 
 test "a half-packed box comes back after a reload, with each wedge's place and tilt" {
   tab = open_tab("/")
-  for (x, y) in [(-100.0, 215.0), (40.0, 215.0), (-125.0, 0.0)] { click_at(tab, x, y) }
-
+  place(tab, the_four[..3])
   square = drawn(tab, "#wedge-2").angle
   tab.click("Turn the wedge clockwise")
   left = wedges(tab)
@@ -40,7 +39,7 @@ test "a half-packed box comes back after a reload, with each wedge's place and t
 
 test "a box that holds her earns nothing by being kept, and can be shipped after a reload" {
   tab = open_tab("/")
-  pack_sitting_cat(tab)
+  place(tab, the_four)
   tab.reload()
   expect tab.is_visible("Order 1, to Portland") and tab.count(css(".label")) == 0
   expect tab.is_visible("She's held.") and has_grip_of_15(tab)
@@ -53,7 +52,7 @@ test "a box that holds her earns nothing by being kept, and can be shipped after
 test "each order has its own box, and a shipped one can be reopened for another star" {
   set_time_limit(120s)
   tab = open_tab("/")
-  pack_sitting_cat(tab)
+  place(tab, the_four)
   click_at(tab, -168, 130)
   duchess = wedges(tab)
   ship(tab)
@@ -78,7 +77,7 @@ test "each order has its own box, and a shipped one can be reopened for another 
 test "emptying a shipped box is kept, and so is undoing that, at no cost in money or stars" {
   set_time_limit(120s)
   tab = open_tab("/")
-  pack_sitting_cat(tab)
+  place(tab, the_four)
   ship(tab)
   tab.press_in("Repack her", "enter")
   tab.click("Put every wedge back")
@@ -93,7 +92,7 @@ test "emptying a shipped box is kept, and so is undoing that, at no cost in mone
 
 test "a wedge that's still in hand is kept where it was before the drag" {
   tab = open_tab("/")
-  pack_sitting_cat(tab)
+  place(tab, the_four)
   left = wedges(tab)
   player.carry(tab, (-100, 250), (-290, -250))
   expect tally(tab) == "3 + 3"
@@ -171,7 +170,7 @@ test "on one order, the last move is kept, and nothing else that a tab does coun
   (first, second) = (open_at_order(2), open_tab("/"))
   for tab in [first, second] { choose(tab, 1) }
 
-  pack_sitting_cat(first)
+  place(first, the_four)
   second.click("Add a wedge")
   click_at(first, -100, 250)
   player.drag(first, (-100, 250), (-95, -215))
@@ -234,7 +233,7 @@ test "a spoiled box opens empty, costs nothing, and can be packed as usual" {
   spoiled: List<Text> = ["smashed", box_of(seven)]
 
   tab = open_tab("/")
-  pack_sitting_cat(tab)
+  place(tab, the_four)
   ship(tab)
   for text in spoiled + bad_wedges.map(bad => box_of([seven[0], bad])) {
     reopen_duchess_from(tab, text)
@@ -263,7 +262,7 @@ fn reopen_duchess_from(tab: BrowserTab, text: Str) {
 test "with the storage full, she's packed, shipped and repacked as usual" {
   (tab, roomy) = (open_tab("/"), open_tab("/", browser: "roomy"))
   tab.set_storage_full(true)
-  for each_tab in [tab, roomy] { pack_sitting_cat(each_tab) }
+  for each_tab in [tab, roomy] { place(each_tab, the_four) }
 
   expect tab.screen() == roomy.screen()
   ship(tab)

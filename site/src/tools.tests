@@ -1,7 +1,7 @@
 import random
 import test_tabs { BrowserTab, css, open_tab, wait }
 import ./foam { Stance }
-import ./player { carry, click_at, drawn, is_wedge_at, pack_sitting_cat, tally }
+import ./player { carry, click_at, drawn, is_wedge_at, place, tally, the_four }
 import ./vector
 
 with test_tabs
@@ -60,7 +60,7 @@ test "a key that's pressed in the middle of a drag abandons it" {
 
 test "Undo can't reach into a sealed box, or bring back the last cat" {
   tab = open_tab("/")
-  pack_sitting_cat(tab)
+  place(tab, the_four)
   tab.click("Ship her")
   tab.press("ctrl+z")
   click_at(tab, -30, 215)

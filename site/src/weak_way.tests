@@ -1,6 +1,8 @@
 import test_tabs { BrowserTab, css, open_tab, wait }
 import ./foam { Stance }
-import ./player { carry, drawn, pack_sitting_cat_weakly, shown_grip, shows_weak_way }
+import ./player {
+  carry, drawn, place, shown_grip, shows_weak_way, the_four_by_her_head, the_weak_four,
+}
 import ./vector { Vector }
 
 with test_tabs
@@ -10,7 +12,7 @@ const twist = "Her weak way is to twist counterclockwise around the purple cross
 test "a weak hold shows the twist that's resisted least, and she keeps still" {
   set_time_limit(120s)
   tab = open_tab("/")
-  pack_sitting_cat_weakly(tab)
+  place(tab, the_weak_four)
   expect tab.texts(css(".verdict > *")) == ["She's held.", twist] and shown_grip(tab) == 5
   pivot = drawn(tab, ".weak-pivot").tip
   expect pivot.distance_to(Vector { x: -43.0, y: 62.0 }) < 1.0
@@ -27,7 +29,7 @@ test "a weak hold shows the twist that's resisted least, and she keeps still" {
 test "the weak way follows a drag and Undo, and is hidden while the box is sealed" {
   set_time_limit(120s)
   tab = open_tab("/")
-  pack_sitting_cat_weakly(tab)
+  place(tab, the_weak_four)
   carry(tab, (-51, 250), (-99, 250))
   expect drawn(tab, "#wedge-0").tip == Vector { x: -99.0, y: 210.0 }
   expect shown_grip(tab) == 15 and not shows_weak_way(tab)
@@ -45,7 +47,7 @@ test "the weak way follows a drag and Undo, and is hidden while the box is seale
 
 test "a weak way that's a slide has no cross, and a loose cat has no weak way" {
   tab = open_tab("/")
-  player.pack_sitting_cat_by_her_head(tab)
+  place(tab, the_four_by_her_head)
   expect shown_grip(tab) == 5 and tab.is_visible("Her weak way is to slide right.")
   expect shows_weak_way(tab) and drawn(tab, ".weak-arrow:first-child").angle.abs() < 22.5
   tab.click("Undo")
@@ -54,7 +56,7 @@ test "a weak way that's a slide has no cross, and a loose cat has no weak way" {
 
 test "on any screen, naming the weak way moves nothing that's below the verdict" {
   tab = open_tab("/")
-  pack_sitting_cat_weakly(tab)
+  place(tab, the_weak_four)
   for width in [320, 360, 390, 1280] {
     tab.resize(width, 720)
     height = tab.bounding_box(css(".verdict")).height
@@ -68,13 +70,13 @@ test "a box shows just one kind of arrow, and a hint takes away only those that 
   set_time_limit(120s)
   tab = open_tab("/")
   expect arrow_counts(tab) == (12, 0)
-  pack_sitting_cat_weakly(tab)
+  place(tab, the_weak_four)
   expect arrow_counts(tab) == (0, 13)
   tab.press("h")
   expect tab.is_visible("Do it") and arrow_counts(tab) == (0, 13)
 
   fresh = open_tab("/", browser: "fresh")
-  player.pack_sitting_cat_by_her_head(fresh)
+  place(fresh, the_four_by_her_head)
   expect arrow_counts(fresh) == (0, 12)
   fresh.press("h")
   expect arrow_counts(fresh) == (0, 9)
