@@ -1,5 +1,5 @@
 import test_tabs { css, open_tab, wait }
-import ./player { place, the_four }
+import ./player { place, ship, the_four }
 
 with test_tabs
 
@@ -52,8 +52,7 @@ test "it fits a phone, where shipping brings the box back into view" {
   tab = open_tab("/")
   tab.resize(360, 640)
   place(tab, the_four)
-  tab.click("Ship her")
-  wait(1.3s)
+  ship(tab)
   expect not tab.overflows_horizontally(css("html"))
   expect tab.bounding_box(css(".label")).y >= 0.0
 }
@@ -63,8 +62,7 @@ test "on a phone that's held sideways, the box and the tray fit the screen" {
   tab.resize(640, 360)
   expect tab.bounding_box(player.board).height <= 360.0
   place(tab, the_four)
-  tab.click("Ship her")
-  wait(1.3s)
+  ship(tab)
   expect tab.bounding_box(css(".label")).y >= 0.0 and not tab.overflows_horizontally(css(".label"))
 }
 

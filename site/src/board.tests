@@ -36,7 +36,7 @@ test "a press that wobbles only selects a wedge, but a drag that comes back near
   tab = open_tab("/")
   place(tab, the_four)
   drag(tab, (-99, 246), (-94, 246))
-  expect tab.attribute(css(".wedge.selected"), "id") == "wedge-0"
+  expect selected(tab) == "wedge-0"
   expect drawn(tab, "#wedge-0").tip == Vector { x: -99.0, y: 210.0 } and shown_grip(tab) == 15
   carry(tab, (-99, 246), (-87, 246))
   tab.point_at(board, -96, 246)

@@ -37,7 +37,7 @@ test "no arrow touches a hint's dashed wedge, however far she wiggles, and a wea
 
     dashed = Hint(parcel, order).move()?.to else continue
     stance = dashed.stance(order.cat)
-    corners = ruler.placed("0,0 -62,21 -62,-21", stance.tip, stance.angle)
+    corners = ruler.wedge_corners(stance.tip, stance.angle)
     drawn = arrows(parcel, glide, if escape is none { :weak } else { :escape }, dashed)
     expect escape is not none or drawn.size >= 2
     for arrow in drawn {

@@ -25,7 +25,7 @@ test "a point is as deep in a wedge as a ruler says, and one that's outside isn'
   for _ in 0..3000 {
     stance = Stance { tip: Vector { x: 30.0, y: -70.0 }, angle: 360.0 * rng.float() }
     point = stance.behind(31) + vector.heading(360.0 * rng.float()) * (45.0 * rng.float())
-    depth = ruler.depth_in(ruler.placed("0,0 -62,21 -62,-21", stance.tip, stance.angle), point)
+    depth = ruler.depth_in(ruler.wedge_corners(stance.tip, stance.angle), point)
     expect max(stance.depth_of(point), 0.0).is_near(depth, 0.000001)
   }
 

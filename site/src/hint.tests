@@ -68,7 +68,8 @@ fn cost(parcel: Parcel, slot: Int, to: Wedge?, gives: Int) -> (F64, Int) {
   (way.dot(way), -gives)
 }
 
-// This is the ticket's rule, done the slow way: try every move that a player could make.
+// The least cost of any one move that earns three stars. This finds it the slow way, by trying
+// every move that a player could make.
 fn least_cost_of_winning(parcel: Parcel, order: Order) -> (F64, Int)? {
   var costs = List<(F64, Int)>()
   for slot in 0..parcel.dealt {

@@ -1,7 +1,7 @@
 import test_tabs { BrowserTab, css, open_tab, wait }
 import ./player {
-  click_at, drawn, place, shown_grip, shows_weak_way, tally, the_four, the_four_by_her_head,
-  the_weak_four,
+  charges, choose, click_at, drawn, earned, place, ship, shown_grip, shows_weak_way, tally,
+  the_four, the_four_by_her_head, the_weak_four,
 }
 import ./vector { Vector }
 
@@ -56,7 +56,7 @@ test "only the marked wedge snaps to the dashed one, and an abandoned drag leave
   expect drawn(tab, ".hint") == dashed and shown_grip(tab) == 5
   player.drag(tab, (-22, -212), (56, -12))
   expect drawn(tab, "#wedge-3") == dashed and offers_no_move(tab)
-  tab.click("Ship her")
+  ship(tab)
   expect tab.has_text(css(".advice"), "You made $11.") and tab.count(css(".label .earned")) == 3
 }
 
@@ -65,14 +65,14 @@ test "a hint adds the fourth wedge, by keys alone" {
   place(tab, the_four[..3])
   expect tab.is_visible("She's loose!") and not shows_weak_way(tab)
   tab.press("d")
-  expect tally(tab) == "3 + 3" and tab.texts(css(".charge:last-child dd")) == ["—"]
+  expect tally(tab) == "3 + 3" and charges(tab) == "$20 −$9 $0 $0 —"
   tab.press("h")
   expect drawn(tab, ".hint").tip.distance_to(Vector { x: 37.0, y: -39.0 }) <= 5.0
   expect words(tab).starts_with("Add a wedge at the upper right, tilted ")
     and words(tab).ends_with("a grip of 19.")
   tab.press("d")
   expect tally(tab) == "4 + 2" and shown_grip(tab) == 19
-  expect tab.texts(css(".charge:last-child dd")) == ["$11"]
+  expect charges(tab) == "$20 −$12 −$1 $4 $11"
 }
 
 test "a hint puts back a fifth wedge, and outlasts a click and a refused drop, but not Undo" {
@@ -157,7 +157,7 @@ test "a hint is for this tab's box and saves no wedge, but doing it is saved" {
   first.click("Do it")
   fourth = open_tab("/")
   expect tally(fourth) == "4 + 2" and shown_grip(fourth) == 16
-  for tab in [first, second, third, fourth] { expect tab.texts(css(".takings")) == ["Earned $0"] }
+  for tab in [first, second, third, fourth] { expect earned(tab) == "Earned $0" }
 }
 
 test "a hint that's asked for or done during a drag is for the box as it was before" {
@@ -179,8 +179,8 @@ test "a hint goes when she's shipped or another order opens, but not when shippi
   tab.press("h")
   tab.click("Ship her")
   expect tab.is_visible("Do it")
-  tab.click("Order 1, Duchess, 2 stars")
-  wait(1s)
+  expect tab.is_enabled("Order 1, Duchess, 2 stars")
+  choose(tab, 1)
   expect words(tab) == "" and offers_no_move(tab)
   place(tab, the_weak_four)
   tab.press("h")

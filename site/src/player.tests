@@ -19,14 +19,21 @@ pub fn drag(tab: BrowserTab, from: (F64, F64), to: (F64, F64)) {
 
 pub fn click_at(tab: BrowserTab, x: F64, y: F64) { drag(tab, (x, y), (x, y)) }
 
+// This waits until the order's box is on the bench.
 pub fn choose(tab: BrowserTab, number: Int) {
   tab.click(css(".niche[aria-label^='Order {number},']"))
   wait(500ms)
 }
 
+// This waits until the label has been stuck on.
 pub fn ship(tab: BrowserTab) {
   tab.click("Ship her")
   wait(1.3s)
+}
+
+pub fn take_next_cat(tab: BrowserTab) {
+  tab.press_in("Next cat", "enter")
+  wait(500ms)
 }
 
 pub fn earned(tab: BrowserTab) -> Text { tab.texts(css(".takings")).join("") }
@@ -89,7 +96,7 @@ pub fn open_at_order(number: Int) -> BrowserTab {
 }
 
 // Asks for the next hint and drags a wedge from the tray onto it. Returns where the hint was.
-pub fn follow_hint(tab: BrowserTab, slot: Int) -> Stance {
+pub fn drag_onto_hint(tab: BrowserTab, slot: Int) -> Stance {
   tab.press("h")
   hint = drawn(tab, ".hint")
   (from, to) = (drawn(tab, "#wedge-{slot}").behind(36), hint.behind(36))
@@ -108,7 +115,7 @@ pub fn selected(tab: BrowserTab) -> Text? {
   tab.attribute(css(".wedge.selected"), "id")
 }
 
-// Where every wedge is drawn.
+// Where each wedge is drawn, in the box or the tray. None rocks until 300 ms after a change.
 pub fn stances(tab: BrowserTab) -> List<Stance> {
   List.filled_by(tab.count(css(".wedge")), slot => drawn(tab, "#wedge-{slot}"))
 }

@@ -49,3 +49,9 @@ pub fn placed(points: Str, at: Vector, degrees: F64) -> List<Vector> {
     y: at.y + point.x * sin + point.y * cos,
   })
 }
+
+// The corners of a wedge, from its tip. Its size is written out here, and never taken from
+// foam.stet, so that a slip there can't change the ruler too.
+pub fn wedge_corners(tip: Vector, degrees: F64) -> List<Vector> {
+  placed("0,0 -62,21 -62,-21", tip, degrees)
+}

@@ -77,7 +77,7 @@ test "as it's drawn, an antique touches her wedges and never moves toward the pi
   set_time_limit(120s)
   tab = player.open_at_order(each(8, 9))
   var resting = List<Stance>()
-  for slot in 0..3 { resting.push(player.follow_hint(tab, slot)) }
+  for slot in 0..3 { resting.push(player.drag_onto_hint(tab, slot)) }
 
   outline = drawn_outline(tab)
   cat = furthest(tab)
@@ -103,7 +103,7 @@ test "as it's drawn, her hind leg comes up to a wedge's heel and no further" {
     wait(100ms)
     (cat, wedge) = (drawn(tab, "#cat"), drawn(tab, "#wedge-0"))
     outline = resting.map(point => moved(point, cat))
-    corners = ruler.placed("0,0 -62,21 -62,-21", wedge.tip, wedge.angle)
+    corners = ruler.wedge_corners(wedge.tip, wedge.angle)
     for corner in corners { expect depth_in(outline, corner) < 1.5 }
     for point in outline { expect depth_in(corners, point) < 1.5 }
 

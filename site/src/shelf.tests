@@ -1,6 +1,6 @@
 import random
 import test_tabs { css, open_tab, wait }
-import ./player { click_at, open_at_order, place, tally, the_four }
+import ./player { choose, click_at, earned, open_at_order, place, tally, the_four }
 
 with test_tabs
 
@@ -14,7 +14,7 @@ test "shipping fills in the shelf, in another tab too, and a worse try takes not
   tab.click("Ship her")
   other.click("Ship her")
   for each_tab in [tab, other] {
-    expect each_tab.texts(css(".takings")) == ["Earned $12"]
+    expect earned(each_tab) == "Earned $12"
     expect each_tab.count(css(".niche .earned")) == 3
     expect each_tab.is_enabled("Order 2, Biscuit, 0 stars")
     expect each_tab.is_disabled("Order 3, Noodle, 0 stars")
@@ -24,8 +24,8 @@ test "shipping fills in the shelf, in another tab too, and a worse try takes not
 test "choosing the cat that's on the bench leaves her wedges alone" {
   tab = open_tab("/")
   click_at(tab, 40, 215)
-  tab.click("Order 1, Duchess, 0 stars")
-  wait(500ms)
+  expect tab.is_enabled("Order 1, Duchess, 0 stars")
+  choose(tab, 1)
   expect tally(tab) == "1 + 5"
 }
 
@@ -34,8 +34,8 @@ test "a slip on the shelf can be taken back before the box has gone" {
   tab.press("n")
   tab.click("Order 1, Duchess, 2 stars")
   wait(300ms)
-  tab.click("Order 2, Biscuit, 0 stars")
-  wait(500ms)
+  expect tab.is_enabled("Order 2, Biscuit, 0 stars")
+  choose(tab, 2)
   expect tab.is_visible("Order 2, to Santa Fe") and tally(tab) == "1 + 5"
 }
 
@@ -60,10 +60,10 @@ test "however fast cats are chosen, the last one ends up on the bench" {
 test "after six orders come the antiques, and the earlier cats can still be reached" {
   tab = open_at_order(7)
   expect tab.count(css("#cat .crack")) == 3 and tab.is_disabled("Later orders")
-  expect tab.texts(css(".takings")) == ["Earned $48"]
+  expect earned(tab) == "Earned $48"
   tab.click("Earlier orders")
-  tab.click("Order 5, Hex, 2 stars")
-  wait(500ms)
+  expect tab.is_enabled("Order 5, Hex, 2 stars")
+  choose(tab, 5)
   expect tab.is_visible("Order 5, to Salem") and tally(tab) == "0 + 4"
   expect tab.count(css("#cat .crack")) == 0
 }
@@ -71,9 +71,9 @@ test "after six orders come the antiques, and the earlier cats can still be reac
 test "repacking an earlier cat raises her own stars, and no other order's" {
   set_time_limit(120s)
   tab = open_at_order(4)
-  tab.click("Order 2, Biscuit, 2 stars")
-  wait(500ms)
-  for slot in 0..4 { _ = player.follow_hint(tab, slot) }
+  expect tab.is_enabled("Order 2, Biscuit, 2 stars")
+  choose(tab, 2)
+  for slot in 0..4 { _ = player.drag_onto_hint(tab, slot) }
 
   tab.click("Ship her")
   tab.reload()
@@ -81,5 +81,5 @@ test "repacking an earlier cat raises her own stars, and no other order's" {
     expect tab.is_enabled("Order {niche} stars")
   }
 
-  expect tab.texts(css(".takings")) == ["Earned $24"]
+  expect earned(tab) == "Earned $24"
 }

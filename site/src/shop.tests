@@ -1,5 +1,5 @@
 import test_tabs { css, open_tab, wait }
-import ./player { charges, click_at, place, tally, the_four }
+import ./player { charges, click_at, earned, place, tally, the_four }
 
 with test_tabs
 
@@ -38,18 +38,17 @@ test "the slip shows which stars she'd earn, and a narrow hold gets no tip" {
   expect tab.attribute(css(".goal"), "style") == "left: 30%;"
   expect tab.texts(css(".met .aim")) == ["Held still", "Four wedges"]
   expect charges(tab) == "$20 −$12 $0 $0 $8"
-  tab.click("Ship her")
+  player.ship(tab)
   expect tab.texts(css(".advice"))
     == ["You made $8. A grip of 15 would earn a tip and another star."]
-  expect tab.texts(css(".takings")) == ["Earned $8"]
+  expect earned(tab) == "Earned $8"
 }
 
 test "a held cat is shipped, and the next comes in a new pose with fresh wedges" {
   tab = open_tab("/")
   first_outline = tab.attribute(css("#cat .rim"), "d")
   place(tab, the_four)
-  tab.click("Ship her")
-  wait(1.3s)
+  player.ship(tab)
   expect tab.is_visible("Duchess is off to Portland!") and tab.is_disabled("Shipped")
   expect tab.is_visible("You made $12. She won't feel a thing.")
   expect tab.count(css(".label .earned")) == 3
@@ -70,7 +69,7 @@ test "shipping in the middle of a drag records the box that's sealed, and not th
   expect tally(tab) == "4 + 2"
   tab.press_in("Ship her", "enter")
   tab.pointer_up()
-  expect tally(tab) == "5 + 1" and tab.texts(css(".takings")) == ["Earned $9"]
+  expect tally(tab) == "5 + 1" and earned(tab) == "Earned $9"
 }
 
 test "a cat can be repacked with her wedges as they were, even if nothing can be saved" {
@@ -78,8 +77,7 @@ test "a cat can be repacked with her wedges as they were, even if nothing can be
   tab.set_storage_full(true)
   place(tab, the_four)
   click_at(tab, -168, 130)
-  tab.click("Ship her")
-  wait(1.3s)
+  player.ship(tab)
   expect tab.is_visible("You made $9. Four wedges would be enough, and would earn another star.")
   expect tab.count(css(".label .earned")) == 2
   tab.press_in("Repack her", "enter")

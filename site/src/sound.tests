@@ -1,5 +1,5 @@
 import test_tabs { css, open_tab, wait }
-import ./player { place, tally, the_four }
+import ./player { choose, place, tally, the_four }
 
 type Ear { heard: List<Sound> = [] }
 
@@ -27,10 +27,8 @@ test "a packed box opens in silence, and the next move is heard" {
   tab.reload()
   expect tally(tab) == "4 + 2" and Speaker.heard == []
   tab.click("Ship her")
-  for niche in ["Order 2, Biscuit, 0 stars", "Order 1, Duchess, 3 stars"] {
-    tab.click(niche)
-    wait(500ms)
-  }
+  expect tab.is_enabled("Order 2, Biscuit, 0 stars") and tab.is_enabled("Order 1, Duchess, 3 stars")
+  for number in [2, 1] { choose(tab, number) }
 
   expect tally(tab) == "4 + 2" and Speaker.heard == [:shipped]
   tab.click("Put every wedge back")

@@ -3,34 +3,21 @@ import test_tabs { BrowserTab, becomes_true, css, open_tab, role, wait }
 import ./cat { Cat }
 import ./foam { Stance }
 import ./player {
-  box_of, choose, click_at, drawn, earned, open_at_order, place, ship, tally, the_four,
+  box_of, charges, choose, click_at, drawn, earned, open_at_order, place, selected, ship,
+  shown_grip, stances, take_next_cat, tally, the_four,
 }
 import ./vector { Vector }
 
 with test_tabs
-
-fn take_next_cat(tab: BrowserTab) {
-  tab.press_in("Next cat", "enter")
-  wait(500ms)
-}
-
-fn has_grip_of_15(tab: BrowserTab) -> Bool {
-  tab.texts(css(".grip h3")) == ["Grip 15 15 earns a $4 tip"]
-}
-
-// Where each wedge is drawn, in the box or the tray. None rocks until 300 ms after a change.
-fn wedges(tab: BrowserTab) -> List<Stance> {
-  List.filled_by(tab.count(css(".wedge")), slot => drawn(tab, "#wedge-{slot}"))
-}
 
 test "a half-packed box comes back after a reload, with each wedge's place and tilt" {
   tab = open_tab("/")
   place(tab, the_four[..3])
   square = drawn(tab, "#wedge-2").angle
   tab.click("Turn the wedge clockwise")
-  left = wedges(tab)
+  left = stances(tab)
   tab.reload()
-  expect wedges(tab) == left and left[2].angle == square + 5.0
+  expect stances(tab) == left and left[2].angle == square + 5.0
   expect tally(tab) == "3 + 3" and tab.is_visible("She's loose!")
   at_rest = drawn(tab, "#cat")
   expect becomes_true(1s, () => drawn(tab, "#cat") != at_rest)
@@ -42,8 +29,8 @@ test "a box that holds her earns nothing by being kept, and can be shipped after
   place(tab, the_four)
   tab.reload()
   expect tab.is_visible("Order 1, to Portland") and tab.count(css(".label")) == 0
-  expect tab.is_visible("She's held.") and has_grip_of_15(tab)
-  expect tab.texts(css(".charge dd")) == ["$20", "−$12", "$0", "$4", "$12"]
+  expect tab.is_visible("She's held.") and shown_grip(tab) == 15
+  expect charges(tab) == "$20 −$12 $0 $4 $12"
   expect earned(tab) == "Earned $0" and tab.is_disabled("Order 2, Biscuit, 0 stars")
   ship(tab)
   expect earned(tab) == "Earned $12" and tab.is_enabled("Order 1, Duchess, 3 stars")
@@ -54,24 +41,24 @@ test "each order has its own box, and a shipped one can be reopened for another 
   tab = open_tab("/")
   place(tab, the_four)
   click_at(tab, -168, 130)
-  duchess = wedges(tab)
+  duchess = stances(tab)
   ship(tab)
   expect earned(tab) == "Earned $9" and tab.is_enabled("Order 1, Duchess, 2 stars")
   take_next_cat(tab)
   for _ in 0..2 { tab.click("Add a wedge") }
 
-  biscuit = wedges(tab)
+  biscuit = stances(tab)
   tab.reload()
   expect tab.is_visible("Order 2, to Santa Fe") and tally(tab) == "2 + 4"
   choose(tab, 1)
-  expect tally(tab) == "5 + 1" and wedges(tab) == duchess
+  expect tally(tab) == "5 + 1" and stances(tab) == duchess
   expect tab.count(css(".label")) == 0 and tab.is_disabled("Undo")
   player.drag(tab, (-200, 128), (-290, -250))
   ship(tab)
   expect earned(tab) == "Earned $12" and tab.is_enabled("Order 1, Duchess, 3 stars")
   take_next_cat(tab)
-  expect tab.is_visible("Order 2, to Santa Fe") and wedges(tab) == biscuit
-  expect tab.count(css(".wedge.selected")) == 0
+  expect tab.is_visible("Order 2, to Santa Fe") and stances(tab) == biscuit
+  expect selected(tab) is none
 }
 
 test "emptying a shipped box is kept, and so is undoing that, at no cost in money or stars" {
@@ -93,16 +80,16 @@ test "emptying a shipped box is kept, and so is undoing that, at no cost in mone
 test "a wedge that's still in hand is kept where it was before the drag" {
   tab = open_tab("/")
   place(tab, the_four)
-  left = wedges(tab)
+  left = stances(tab)
   player.carry(tab, (-100, 250), (-290, -250))
   expect tally(tab) == "3 + 3"
   tab.reload()
-  expect tally(tab) == "4 + 2" and wedges(tab) == left and has_grip_of_15(tab)
+  expect tally(tab) == "4 + 2" and stances(tab) == left and shown_grip(tab) == 15
 }
 
 test "an antique opens with her wedges, but no selection, hints or history" {
   tab = open_at_order(7)
-  for slot in 0..3 { _ = player.follow_hint(tab, slot) }
+  for slot in 0..3 { _ = player.drag_onto_hint(tab, slot) }
 
   tab.click("Undo")
   tab.press_in(css("#wedge-0"), "backspace")
@@ -111,7 +98,7 @@ test "an antique opens with her wedges, but no selection, hints or history" {
   tab.press("h")
   expect tab.count(css(".wedge.selected")) == 1 and tab.count(css(".hint")) == 1
   expect tab.is_enabled(role(:button, "Undo")) and tab.is_enabled("Redo")
-  left = wedges(tab)
+  left = stances(tab)
 
   // Duchess has the same pose.
   tab.click("Earlier orders")
@@ -119,7 +106,7 @@ test "an antique opens with her wedges, but no selection, hints or history" {
   expect tally(tab) == "0 + 6"
   tab.click("Later orders")
   choose(tab, 7)
-  expect tally(tab) == "1 + 4" and wedges(tab) == left
+  expect tally(tab) == "1 + 4" and stances(tab) == left
   expect tab.count(css(".wedge.selected, .hint")) == 0
   expect tab.is_disabled("Undo") and tab.is_disabled("Redo")
 }
@@ -143,7 +130,7 @@ test "the wedges slide in with their box, and one that had the focus isn't selec
   tab.click("Order 2, Biscuit, 0 stars")
   tab.focus(css("#wedge-0"))
   wait(500ms)
-  expect tab.count(css(".parcel .wedge")) == 6 and tab.count(css(".wedge.selected")) == 0
+  expect tab.count(css(".parcel .wedge")) == 6 and selected(tab) is none
   tab.press("n")
   expect tab.is_visible("Order 2, to Santa Fe") and tally(tab) == "2 + 4"
 }
@@ -281,7 +268,7 @@ test "whatever two tabs do, an order opens as the last move in either one left i
   var latest = Map<Int, List<Stance>>(), on_bench = [3, 3]
   for number in 1..=3 {
     choose(tabs[0], number)
-    latest[number] = wedges(tabs[0])
+    latest[number] = stances(tabs[0])
   }
 
   var rng = random.new(1), moves = 0
@@ -291,15 +278,15 @@ test "whatever two tabs do, an order opens as the last move in either one left i
     number = rng.between(1, 3)
     if number == on_bench[who] { tab.reload() } else { choose(tab, number) }
     on_bench[who] = if number == on_bench[who] { 3 } else { number }
-    expect wedges(tab) == latest[on_bench[who]]
+    expect stances(tab) == latest[on_bench[who]]
 
     // The other keys need a selected wedge, so add one.
     if tab.is_disabled("Add a wedge") { tab.click("Put every wedge back") }
     tab.press("n")
     for _ in 0..4 { tab.press(keys[rng.below(keys.size)]) }
 
-    if wedges(tab) != latest[on_bench[who]] { moves += 1 }
-    latest[on_bench[who]] = wedges(tab)
+    if stances(tab) != latest[on_bench[who]] { moves += 1 }
+    latest[on_bench[who]] = stances(tab)
   }
 
   expect moves > 6 and earned(tabs[0]) == "Earned $16"

@@ -20,7 +20,7 @@ test "among crowded wedges, a press takes the knob or the foam that a ruler find
   for round in 0..10 {
     parcel = boxes.huddled(order, rng.below(order.cat.spots.size), 4, edit rng)
     drawn = if round % 2 == 0 { resting_stances(parcel) } else { at_full_swing(parcel) }
-    shapes = drawn.map(it => ruler.placed("0,0 -62,21 -62,-21", it.tip, it.angle))
+    shapes = drawn.map(it => ruler.wedge_corners(it.tip, it.angle))
     selected = rng.below(4)
     knob = resting_stance(parcel, selected).behind(88)
     for aim in shapes.flat_map(corners => corners) + [knob] {

@@ -1,7 +1,7 @@
 import random
 import test_tabs { BrowserTab, css, open_tab, wait }
 import ./foam { Stance }
-import ./player { carry, click_at, drawn, is_wedge_at, place, tally, the_four }
+import ./player { carry, click_at, drawn, is_wedge_at, place, take_next_cat, tally, the_four }
 import ./vector
 
 with test_tabs
@@ -65,8 +65,7 @@ test "Undo can't reach into a sealed box, or bring back the last cat" {
   tab.press("ctrl+z")
   click_at(tab, -30, 215)
   expect tally(tab) == "4 + 2"
-  tab.press_in("Next cat", "enter")
-  wait(500ms)
+  take_next_cat(tab)
   expect tab.is_disabled("Undo") and tab.is_enabled("Add a wedge")
 }
 
@@ -74,14 +73,13 @@ test "following the hints earns three stars" {
   set_time_limit(120s)
   (number, dealt) = each((2, 6), (4, 5), (6, 4), (9, 5))
   tab = player.open_at_order(number)
-  for slot in 0..4 { _ = player.follow_hint(tab, slot) }
+  for slot in 0..4 { _ = player.drag_onto_hint(tab, slot) }
 
   tab.click("Show a hint for $1")
   expect tally(tab) == "4 + {dealt - 4}" and tab.is_visible("This box already earns three stars.")
   tab.click("Ship her")
   expect tab.count(css(".label .earned")) == 3
-  tab.press_in("Next cat", "enter")
-  wait(500ms)
+  take_next_cat(tab)
   expect tab.count(css(".hint")) == 0
 }
 

@@ -1,7 +1,7 @@
 import test_tabs { BrowserTab, css, open_tab, wait }
 import ./foam { Stance }
 import ./player {
-  carry, drawn, place, shown_grip, shows_weak_way, the_four_by_her_head, the_weak_four,
+  carry, drawn, place, ship, shown_grip, shows_weak_way, the_four_by_her_head, the_weak_four,
 }
 import ./vector { Vector }
 
@@ -37,8 +37,7 @@ test "the weak way follows a drag and Undo, and is hidden while the box is seale
   tab.pointer_up()
   tab.click("Undo")
   expect shows_weak_way(tab)
-  tab.click("Ship her")
-  wait(1.3s)
+  ship(tab)
   expect tab.has_text(css(".advice"), "You made $8.") and tab.count(css(".label .earned")) == 2
   expect not shows_weak_way(tab) and tab.is_disabled("Show a hint for $1")
   tab.press_in("Repack her", "enter")

@@ -3,23 +3,28 @@ import ./orders { Order }
 import ./outline { Spot }
 import ./ruler { depth_in, depth_in_wall }
 
-// A wedge that points right, and the room that it needs: all but its soft tip, with 7 to spare.
-const shape = "0,0 -62,21 -62,-21"
+// The room that a wedge needs if it points right: all but its soft tip, with 7 to spare.
 const room = "-3,1.35483871 -69,31.16129032 -69,-31.16129032 -3,-1.35483871"
 
-fn laid(points: Str, wedge: Wedge, cat: Cat) -> List<Vector> {
+// Its tip and its angle.
+fn laid(wedge: Wedge, cat: Cat) -> (Vector, F64) {
   spot = cat.spots[wedge.spot]
-  tip = Vector { x: spot.at.x.round(), y: spot.at.y.round() }
-  ruler.placed(points, tip, F64(spot.inward + wedge.tilt))
+  (Vector { x: spot.at.x.round(), y: spot.at.y.round() }, F64(spot.inward + wedge.tilt))
+}
+
+fn corners_of(wedge: Wedge, cat: Cat) -> List<Vector> {
+  (tip, angle) = laid(wedge, cat)
+  ruler.wedge_corners(tip, angle)
 }
 
 fn plain_refusal(wedge: Wedge, cat: Cat, other: Wedge) -> Refusal? {
   part = cat.spots[wedge.spot].part
   if part != :body { return :fragile(part) }
-  (corners, needed) = (laid(shape, wedge, cat), laid(room, wedge, cat))
+  (tip, angle) = laid(wedge, cat)
+  (corners, needed) = (corners_of(wedge, cat), ruler.placed(room, tip, angle))
   if corners.any(corner => depth_in_wall(corner) > 0.0) { return :no_room }
   if cat.spots.any(spot => depth_in(needed, spot.at) > 0.0) { return :no_room }
-  if ruler.meet(corners, laid(shape, other, cat)) { :crowded } else { none }
+  if ruler.meet(corners, corners_of(other, cat)) { :crowded } else { none }
 }
 
 test "at every spot, a wedge is refused just as a ruler would have it" {
@@ -37,7 +42,7 @@ test "at every spot, a wedge is refused just as a ruler would have it" {
       if refusal == :crowded { crowded += 1 }
       if refusal is not none { continue }
       accepted += 1
-      expect laid(shape, wedge, cat)[1..].all(corner => depth_in(line, corner) == 0.0)
+      expect corners_of(wedge, cat)[1..].all(corner => depth_in(line, corner) == 0.0)
     }
   }
 
