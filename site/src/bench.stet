@@ -52,8 +52,8 @@ fn make_move(change: fn(edit Shipment)) {
   if @settled.slots != before { stockroom.keep(@order_number, @settled) }
 }
 
-// Abandons any drag, and whatever was said about the last one.
-pub fn interrupt() {
+// Abandons any drag, and whatever was said about the last one. Each tool begins with this.
+fn interrupt() {
   @in_hand = none
   @complaint = none
 }
@@ -113,17 +113,20 @@ pub fn select(slot: Int) {
 }
 
 pub fn add() {
+  interrupt()
   slot = @settled.spare() else return
   @selected = slot
   if @settled.next_opening(slot, Wedge { spot: 0 }, 1) is some(wedge) { put(slot, wedge) }
 }
 
 pub fn slide(steps: Int) {
+  interrupt()
   (some(slot), some(wedge)) = (@selected, @selected_wedge) else return
   if @settled.next_opening(slot, wedge, steps) is some(moved) { put(slot, moved) }
 }
 
 pub fn turn(degrees: Int) {
+  interrupt()
   (some(slot), some(wedge)) = (@selected, @selected_wedge) else return
   put(slot, wedge.turned(degrees))
 }
@@ -133,6 +136,7 @@ fn put(slot: Int, wedge: Wedge) {
 }
 
 pub fn remove() {
+  interrupt()
   slot = @selected else return
   make_move(it => it.take_back(slot))
 }
@@ -142,14 +146,27 @@ pub fn show_hint(order: Order) -> Bool {
   claim Storage.set never called
   claim Shipment.ask.calls.size == 1 and result == (Shipment.ask returned true)
 
+  interrupt()
   @shipment.ask(order)
 }
 
 pub fn follow_hint() {
+  interrupt()
   @selected = @hinted_move?.slot
   make_move(it => it.follow_hint())
 }
 
-pub fn clear() { make_move(it => it.clear()) }
-pub fn step_back() { make_move(it => it.step_back()) }
-pub fn step_forward() { make_move(it => it.step_forward()) }
+pub fn clear() {
+  interrupt()
+  make_move(it => it.clear())
+}
+
+pub fn step_back() {
+  interrupt()
+  make_move(it => it.step_back())
+}
+
+pub fn step_forward() {
+  interrupt()
+  make_move(it => it.step_forward())
+}

@@ -70,7 +70,6 @@ pub fn ask_for_hint() {
   claim bench.show_hint.calls.size == if old change_order.running { 0 } else { 1 }
 
   if change_order.running { return }
-  bench.interrupt()
   if bench.show_hint(@order) { @meter.charge(@order.number) }
   count_hints()
   Window.scroll_into_view("hint-note")

@@ -54,8 +54,6 @@ fn can_use(tool: Tool) -> Bool {
 }
 
 pub fn use(tool: Tool) {
-  // Asking may do nothing at all, so it does its own interrupting.
-  if tool != :hint { bench.interrupt() }
   match tool {
     :add => bench.add()
     :move_back => bench.slide(-spots_per_step)

@@ -202,3 +202,18 @@ test "a turn that's refused says why, and isn't a step to undo" {
   tab.click("Undo")
   expect drawn(tab, "#wedge-1").angle == -95.0 and tab.texts(css(".notice p")) == []
 }
+
+// In the table's order, each tool can be used when its turn comes.
+test "every tool abandons a drag, so letting go afterward does nothing" {
+  set_time_limit(120s)
+  tab = open_tab("/")
+  tab.set_frame_rate(4)
+  for tool in Tool.all {
+    carry(tab, (160, 405), (30, 245))
+    expect is_wedge_at(tab, 5, 30, 210)
+    key = tool.keys.replace("mod", "ctrl")
+    if key == "" { tab.press_in(tool.label, "enter") } else { tab.press(key) }
+    tab.pointer_up()
+    expect is_wedge_at(tab, 5, 160, 366)
+  }
+}
