@@ -10,6 +10,7 @@ import ./shaker
 import ./shop
 import ./svg_text
 import ./vector { Vector }
+import ./verdict
 
 const top_left = Vector { x: -376.0, y: -346.0 }
 const size = Vector { x: 752.0, y: 790.0 }
@@ -49,7 +50,7 @@ pub view Board() {
         }
         <Wedges/>
         if shaker.glide?.pivot() is some(pivot) { <Cross pivot={pivot}/> }
-        if shop.weak_glide?.pivot() is some(pivot) { <WeakCross pivot={pivot}/> }
+        if verdict.weak_glide?.pivot() is some(pivot) { <WeakCross pivot={pivot}/> }
       </g>
       if bench.is_sealed { <Lid/> }
     </svg>
@@ -71,7 +72,7 @@ view CatInBox() {
     if shaker.glide is some(glide) {
       <Arrows parcel={bench.packing} glide={glide} way={:escape} dashed={bench.hinted_move?.to}/>
     }
-    if shop.weak_glide is some(glide) {
+    if verdict.weak_glide is some(glide) {
       <Arrows parcel={bench.packing} glide={glide} way={:weak} dashed={bench.hinted_move?.to}/>
     }
   </g>

@@ -2,15 +2,16 @@
 import icons { Icon }
 import ./bench
 import ./shop
+import ./till
 import ./wording
 
 pub view Label() {
   <section class="label" aria-label="Shipping label">
     <p class="priority">"Priority post " <span>"No. {shop.order.number}"</span></p>
     <h2>"{shop.order.terms.name} is off to {shop.order.terms.city}!"</h2>
-    <Stars count={shop.bill.stars()}/>
+    <Stars count={till.bill.stars()}/>
     <p class="advice">
-      "You made ${shop.bill.profit()}. {wording.advice(shop.bill, shop.order.terms.firm_grip)}"
+      "You made ${till.bill.profit()}. {wording.advice(till.bill, shop.order.terms.firm_grip)}"
     </p>
     <div class="barcode"></div>
     <footer>

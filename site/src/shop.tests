@@ -1,5 +1,5 @@
 import test_tabs { css, open_tab, wait }
-import ./player { charges, click_at, earned, place, tally, the_four }
+import ./player { charges, click_at, earned, place, ship, tally, the_four }
 
 with test_tabs
 
@@ -38,7 +38,7 @@ test "the slip shows which stars she'd earn, and a narrow hold gets no tip" {
   expect tab.attribute(css(".goal"), "style") == "left: 30%;"
   expect tab.texts(css(".met .aim")) == ["Held still", "Four wedges"]
   expect charges(tab) == "$20 −$12 $0 $0 $8"
-  player.ship(tab)
+  ship(tab)
   expect tab.texts(css(".advice"))
     == ["You made $8. A grip of 15 would earn a tip and another star."]
   expect earned(tab) == "Earned $8"
@@ -48,7 +48,7 @@ test "a held cat is shipped, and the next comes in a new pose with fresh wedges"
   tab = open_tab("/")
   first_outline = tab.attribute(css("#cat .rim"), "d")
   place(tab, the_four)
-  player.ship(tab)
+  ship(tab)
   expect tab.is_visible("Duchess is off to Portland!") and tab.is_disabled("Shipped")
   expect tab.is_visible("You made $12. She won't feel a thing.")
   expect tab.count(css(".label .earned")) == 3
@@ -77,7 +77,7 @@ test "a cat can be repacked with her wedges as they were, even if nothing can be
   tab.set_storage_full(true)
   place(tab, the_four)
   click_at(tab, -168, 130)
-  player.ship(tab)
+  ship(tab)
   expect tab.is_visible("You made $9. Four wedges would be enough, and would earn another star.")
   expect tab.count(css(".label .earned")) == 2
   tab.press_in("Repack her", "enter")

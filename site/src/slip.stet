@@ -5,6 +5,8 @@ import ./hold { Jolt }
 import ./ledger
 import ./shaker
 import ./shop
+import ./till
+import ./verdict
 import ./wiggle
 import ./wording
 
@@ -27,7 +29,7 @@ pub view Slip() {
       class="ship"
       class.primary={bench.packing.passes()}
       disabled={bench.is_sealed}
-      on.click={shop.ship()}
+      on.click={till.ship()}
     >
       <Icon name={icons.truck}/>
       if bench.is_sealed { "Shipped" } else { "Ship her" }
@@ -42,7 +44,7 @@ view Verdict() {
       <p>{wording.escape(escape.glide)}</p>
     } else {
       <strong>"She's held."</strong>
-      <p>{shop.weak_glide.map(wording.weak_way) else "Every slide and twist is blocked."}</p>
+      <p>{verdict.weak_glide.map(wording.weak_way) else "Every slide and twist is blocked."}</p>
     }
   </div>
 }
@@ -87,10 +89,10 @@ view JoltGauge(jolt: Jolt) {
 view GripGauge() {
   live firm_grip = shop.order.terms.firm_grip
 
-  <section class="grip" class.firm={shop.bill.is_firm}>
-    <h3>"Grip {shop.firmness} " <span>"{@firm_grip} earns a ${ledger.tip} tip"</span></h3>
+  <section class="grip" class.firm={till.bill.is_firm}>
+    <h3>"Grip {verdict.grip} " <span>"{@firm_grip} earns a ${ledger.tip} tip"</span></h3>
     <div class="gauge" aria-hidden="true">
-      <div class="filled" style.width="{min(100 * shop.firmness / full_gauge, 100)}%"></div>
+      <div class="filled" style.width="{min(100 * verdict.grip / full_gauge, 100)}%"></div>
       <div class="goal" style.left="{100 * @firm_grip / full_gauge}%"></div>
     </div>
   </section>
@@ -102,8 +104,8 @@ view Goals() {
 
   <ul class="goals">
     <Goal is_met={@passes}>"Held still"</Goal>
-    <Goal is_met={@passes and shop.bill.is_thrifty()}>"Four wedges"</Goal>
-    <Goal is_met={shop.bill.is_firm}>"Firm grip"</Goal>
+    <Goal is_met={@passes and till.bill.is_thrifty()}>"Four wedges"</Goal>
+    <Goal is_met={till.bill.is_firm}>"Firm grip"</Goal>
   </ul>
 }
 
@@ -117,7 +119,7 @@ view Goal(is_met: Bool, children: view()) {
 }
 
 view Charges() {
-  live bill = shop.bill
+  live bill = till.bill
   live kept: Int? = if bench.packing.passes() { @bill.profit() } else { none }
 
   <dl>

@@ -3,7 +3,7 @@ import icons { Icon }
 import widgets/shortcuts { Command, Keys }
 import ./bench
 import ./ledger
-import ./shop
+import ./till
 
 const spots_per_step = 3
 const degrees_per_step = 5
@@ -68,7 +68,7 @@ pub fn use(tool: Tool) {
     :undo => bench.step_back()
     :redo => bench.step_forward()
     :clear => bench.clear()
-    :hint => shop.ask_for_hint()
+    :hint => till.ask_for_hint()
     :follow => bench.follow_hint()
     :let_go => bench.let_go()
   }
