@@ -62,26 +62,30 @@ pub fn Bill.stars(self) -> Int {
   1 + [@is_thrifty(), @is_firm].count(is_met => is_met)
 }
 
-// Each shipped order's bill with the most stars, by the order's number. Hints can make that one pay
-// less than an earlier one did, so the best paid is kept too. A ledger from before they had a price
-// has only `best`.
-pub type Ledger { pub readonly best: Map<Int, Bill> = Map(), best_paid: Map<Int, Bill> = Map() }
-pub Ledger is Json
+// Two bills for each shipped order, by its number: the one with the most stars, and the one that
+// paid most. Hints can make them differ. A ledger from before hints had a price has only the first,
+// which was then both, and is still saved as "best".
+pub type Ledger {
+  pub readonly best_starred: Map<Int, Bill> = Map(),
+  best_paid: Map<Int, Bill> = Map(),
+}
+
+pub Ledger is Json { best_starred as "best" }
 
 pub fn Ledger.new() -> Ledger { Ledger {} }
 
 // These are none until the order has been shipped.
-pub fn Ledger.stars(self, number: Int) -> Int? { @best.get(number)?.stars() }
+pub fn Ledger.stars(self, number: Int) -> Int? { @best_starred.get(number)?.stars() }
 pub fn Ledger.earned(self, number: Int) -> Int? { @paid_bill(number)?.profit() }
 
 fn Ledger.paid_bill(self, number: Int) -> Bill? {
-  starred = try @best.get(number)
+  starred = try @best_starred.get(number)
   @best_paid.get(number) else starred
 }
 
 pub fn Ledger.ship(edit self, number: Int, parcel: Parcel, firm_grip: Int, hints: Size) {
-  claim if parcel.passes() { @best.has(number) } else { identical(self, old self) }
-  claim every shipped, _ in @best { shipped == number or (old @best).has(shipped) }
+  claim if parcel.passes() { @best_starred.has(number) } else { identical(self, old self) }
+  claim every shipped, _ in @best_starred { shipped == number or (old @best_starred).has(shipped) }
 
   // This order gets this parcel's stars unless it had more, and its money unless it had more.
   spec offered = Bill(parcel, firm_grip, hints: hints)
@@ -93,12 +97,13 @@ pub fn Ledger.ship(edit self, number: Int, parcel: Parcel, firm_grip: Int, hints
   // No other order changes.
   claim every other: Int {
     other == number
-      or (@best.get(other) == (old @best).get(other) and @earned(other) == (old self).earned(other))
+      or (@best_starred.get(other) == (old @best_starred).get(other)
+        and @earned(other) == (old self).earned(other))
   }
 
   // Packing a cat again never costs the player the money or the stars that they'd earned.
-  claim every shipped, before in old @best {
-    @best.get(shipped) is some(after)
+  claim every shipped, before in old @best_starred {
+    @best_starred.get(shipped) is some(after)
       and after.stars() >= before.stars()
       and (@earned(shipped), (old self).earned(shipped)) is (some(now), some(earlier))
       and now >= earlier
@@ -106,19 +111,21 @@ pub fn Ledger.ship(edit self, number: Int, parcel: Parcel, firm_grip: Int, hints
 
   if not parcel.passes() { return }
   bill = Bill(parcel, firm_grip, hints: hints)
-  (paid, starred) = (@paid_bill(number) else bill, @best.get(number) else bill)
+  (paid, starred) = (@paid_bill(number) else bill, @best_starred.get(number) else bill)
   @best_paid[number] = if bill.profit() > paid.profit() { bill } else { paid }
-  @best[number] = if bill.stars() > starred.stars() { bill } else { starred }
+  @best_starred[number] = if bill.stars() > starred.stars() { bill } else { starred }
 }
 
-pub fn Ledger.takings(self) -> Int { @best.keys().filter_map(number => @earned(number)).sum() }
+pub fn Ledger.takings(self) -> Int {
+  @best_starred.keys().filter_map(number => @earned(number)).sum()
+}
 
 pub fn Ledger.first_unshipped(self) -> Int {
-  claim result >= 1 and not @best.has(result)
-  claim every earlier in 1..result { @best.has(earlier) }
+  claim result >= 1 and not @best_starred.has(result)
+  claim every earlier in 1..result { @best_starred.has(earlier) }
 
   var number = 1
-  while @best.has(number) { number += 1 }
+  while @best_starred.has(number) { number += 1 }
 
   number
 }

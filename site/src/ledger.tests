@@ -63,7 +63,7 @@ test "of any two bills that an order allows, the best money and the best stars a
   ship_as(edit ledger, 1, Bill { wedges: 6, is_firm: false })
   ship_as(edit ledger, 3, first)
   ship_as(edit ledger, 3, second)
-  expect ledger.best[3].stars() == max(first.stars(), second.stars())
+  expect ledger.best_starred[3].stars() == max(first.stars(), second.stars())
   expect ledger.takings() == 2 + max(first.profit(), second.profit())
   expect ledger.first_unshipped() == 2
 }
@@ -73,7 +73,7 @@ test "a bill that pays more but has fewer stars doesn't take a star away" {
   var ledger = Ledger()
   ship_as(edit ledger, 1, Bill { wedges: 7, is_firm: true })
   ship_as(edit ledger, 1, Bill { wedges: 5, is_firm: false })
-  expect ledger.best[1].stars() == 2
+  expect ledger.best_starred[1].stars() == 2
 }
 
 test "a new star that pays less joins the money in a ledger from before hints had a price" {
@@ -84,4 +84,13 @@ test "a new star that pays less joins the money in a ledger from before hints ha
     ledger = json.decode_saved<Ledger>(json.encode(ledger))
     expect ledger.stars(1) == 3 and ledger.takings() == takings
   }
+}
+
+test "a ledger is written under the names that earlier pages read" {
+  var ledger = Ledger()
+  ship_as(edit ledger, 1, Bill { wedges: 4, is_firm: false })
+  ship_as(edit ledger, 1, Bill { wedges: 4, is_firm: true, hints: 5 })
+  expect json.encode(ledger)
+    == `{"best":[[1,{"wedges":4,"is_firm":true,"hints":5}]],`
+      + `"best_paid":[[1,{"wedges":4,"is_firm":false,"hints":0}]]}`
 }
