@@ -134,11 +134,6 @@ pub fn Drag.dropped(self, parcel: Parcel) -> Parcel {
     other == @slot or result.slots[other] == parcel.slots[other]
   }
 
-  var after = parcel
-  match @aim(parcel) {
-    :against(wedge) => _ = after.put(@slot, wedge)
-    :adrift(_) => after.take_back(@slot)
-  }
-
-  after
+  to: Wedge? = if @aim(parcel) is :against(wedge) { wedge } else { none }
+  parcel.changed(@slot, to).parcel
 }

@@ -9,7 +9,7 @@ import ./cat { Cat }
 import ./grip { grip }
 import ./orders { Order }
 import ./parcel { Parcel }
-import ./wedge { Wedge, are_apart, suits }
+import ./wedge { Wedge, are_apart, pushes_of, suits }
 
 // An estimate that falls short by this much may only have been rounded.
 const rounding = 1e-6
@@ -139,7 +139,7 @@ fn Search.approved(self, four: [Candidate; 4]) -> List<Wedge>? {
     if wedge.refusal(@cat, wedges[..i]) is not none { return none }
   }
 
-  if grip(wedges.map(wedge => wedge.contact(@cat).push())) >= @firm_grip { wedges } else { none }
+  if grip(pushes_of(wedges, @cat)) >= @firm_grip { wedges } else { none }
 }
 
 // Two wedges can be in one goal if they're apart, and no stray lies across both. Such strays could

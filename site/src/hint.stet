@@ -20,7 +20,7 @@ spec fn can_make(move: Move, parcel: Parcel) -> Bool {
 
 // It can be made, and gives the grip that it promises.
 pub spec fn is_honest(move: Move, parcel: Parcel) -> Bool {
-  can_make(move, parcel) and grip(changed(parcel, move.slot, move.to).pushes()) == move.grip
+  can_make(move, parcel) and grip(parcel.changed(move.slot, move.to).parcel.pushes()) == move.grip
 }
 
 pub fn Hint.new(parcel: Parcel, order: Order) -> Hint {
@@ -86,14 +86,9 @@ fn tried(parcel: Parcel, slot: Int, to: Wedge?) -> Move? {
       and (move.from == to or is_honest(move, parcel))
   }
 
-  if to is some(wedge) and parcel.refusal(slot, wedge) is not none { return none }
-  Move { slot, from: parcel.slots[slot], to, grip: grip(changed(parcel, slot, to).pushes()) }
-}
-
-pub fn changed(parcel: Parcel, slot: Int, to: Wedge?) -> Parcel {
-  var after = parcel
-  if to is some(wedge) { _ = after.put(slot, wedge) } else { after.take_back(slot) }
-  after
+  change = parcel.changed(slot, to)
+  if change.refusal is not none { return none }
+  Move { slot, from: parcel.slots[slot], to, grip: grip(change.parcel.pushes()) }
 }
 
 // The moves toward a goal can come in any order, so the first is the one that leaves her firmest,

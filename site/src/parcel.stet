@@ -3,7 +3,7 @@ import ./cat { Cat }
 import ./hold { Jolt }
 import ./hold_theory { AnyMotion, blocks_everything, escapes, exact, is_still, parting }
 import ./triple { Motion, Push }
-import ./wedge { Refusal, Wedge, are_apart, suits }
+import ./wedge { Refusal, Wedge, are_apart, pushes_of, suits }
 
 // There's a slot for each wedge that was dealt, which is none while that wedge is in the tray.
 pub type Parcel {
@@ -27,6 +27,9 @@ pub type Parcel {
       if i != j and first is some(one) and second is some(other) { are_apart(one, other, @cat) }
     }
   }
+
+// The box after a change to one wedge. If that was refused, it's as it was before.
+pub data Change { parcel: Parcel, refusal: Refusal? }
 
 // A slot's own wedge is never in the way, since it's the one that's being moved.
 pub spec fn fits(parcel: Parcel, slot: Int, wedge: Wedge) -> Bool {
@@ -160,7 +163,14 @@ pub fn Parcel.take_back(edit self, slot: Int) {
   @slots[slot] = none
 }
 
-pub fn Parcel.pushes(self) -> List<Push> { @placed().map(wedge => wedge.contact(@cat).push()) }
+// Changes one wedge on a copy of the box. It goes against the cat, or if `to` is none, to the tray.
+pub fn Parcel.changed(self, slot: Int, to: Wedge?) -> Change {
+  var parcel = self, refusal: Refusal? = none
+  if to is some(wedge) { refusal = parcel.put(slot, wedge) } else { parcel.take_back(slot) }
+  Change { parcel, refusal }
+}
+
+pub fn Parcel.pushes(self) -> List<Push> { pushes_of(@placed(), @cat) }
 
 pub fn Parcel.passes(self) -> Bool {
   claim result == blocks_everything(@placed().map(wedge => wedge.contact(@cat).push()))

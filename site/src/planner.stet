@@ -2,7 +2,7 @@
 import random { Rng }
 import ./cat { Cat }
 import ./grip { grip }
-import ./wedge { Wedge, max_tilt }
+import ./wedge { Wedge, max_tilt, pushes_of }
 
 // In a plane, three pushes always leave some way out.
 pub const fewest_wedges = 4
@@ -32,7 +32,7 @@ fn climb(cat: Cat, wanted_grip: Int, edit rng: Rng) -> List<Wedge>? {
     }
 
     changed = others + [wedge]
-    score = grip(changed.map(each_wedge => each_wedge.contact(cat).push()))
+    score = grip(pushes_of(changed, cat))
     if score < best or wedge.refusal(cat, others) is not none { continue }
     if score >= wanted_grip { return changed }
     (wedges, best) = (changed, score)

@@ -4,7 +4,7 @@ import ./drag { Drag }
 import ./grip { grip }
 import ./hint { Hint, is_honest }
 import ./orders { Order }
-import ./parcel { Parcel, fits }
+import ./parcel { Change, Parcel, fits }
 import ./wedge { Refusal, Wedge }
 
 // `settled` is the parcel as it was when a wedge was last let go.
@@ -57,9 +57,8 @@ pub fn Shipment.put(edit self, slot: Int, wedge: Wedge) -> Refusal? {
       == some(if i == slot and result is none and not @is_sealed { some(wedge) } else { before })
   }
 
-  var changed = @settled
-  refusal = changed.put(slot, wedge)
-  @settle(changed)
+  Change { parcel, refusal } = @settled.changed(slot, wedge)
+  @settle(parcel)
   refusal
 }
 
@@ -68,9 +67,7 @@ pub fn Shipment.take_back(edit self, slot: Int) {
     @settled.slots.get(i) == some(if i == slot and not @is_sealed { none } else { before })
   }
 
-  var changed = @settled
-  changed.take_back(slot)
-  @settle(changed)
+  @settle(@settled.changed(slot, none).parcel)
 }
 
 pub fn Shipment.end_drag(edit self, held: Drag) {
@@ -105,7 +102,7 @@ pub fn Shipment.follow_hint(edit self) {
   }
 
   move = @hint?.move() else return
-  @settle(hint.changed(@settled, move.slot, move.to))
+  @settle(@settled.changed(move.slot, move.to).parcel)
 }
 
 fn Shipment.settle(edit self, take changed: Parcel) {

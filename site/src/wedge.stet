@@ -3,6 +3,7 @@ import ./cat { Cat }
 import ./foam { Stance }
 import ./hold { Contact }
 import ./outline { Part }
+import ./triple { Push }
 import ./vector { Vector, rounded }
 
 // Foam grips the glaze well enough to push this many degrees off square.
@@ -40,6 +41,10 @@ pub fn Wedge.contact(self, cat: Cat) -> Contact {
     dx: rounded(direction.x),
     dy: rounded(direction.y),
   }
+}
+
+pub fn pushes_of(wedges: [Wedge], cat: Cat) -> List<Push> {
+  wedges.map(wedge => wedge.contact(cat).push())
 }
 
 pub fn Wedge.turned(self, degrees: Int) -> Wedge {
