@@ -2,7 +2,6 @@
 import ./bench
 import ./carton { Carton, Lid }
 import ./double_tap
-import ./escape_marks { Arrows, WeakCross, Cross }
 import ./figurine { Cracks, Figurine, Glazes, Mood }
 import ./label { Label }
 import ./pieces { Tray, Wedges }
@@ -11,6 +10,7 @@ import ./shop
 import ./svg_text
 import ./vector { Vector }
 import ./verdict
+import ./way_marks { Arrows, Cross }
 
 const top_left = Vector { x: -376.0, y: -346.0 }
 const size = Vector { x: 752.0, y: 790.0 }
@@ -49,8 +49,9 @@ pub view Board() {
           <text class="coaching" y="262">"Drag wedges against her until she can't move."</text>
         }
         <Wedges/>
-        if shaker.glide?.pivot() is some(pivot) { <Cross pivot={pivot}/> }
-        if verdict.weak_glide?.pivot() is some(pivot) { <WeakCross pivot={pivot}/> }
+        if verdict.marked is some((way, glide)) and glide.pivot() is some(pivot) {
+          <Cross pivot={pivot} way={way}/>
+        }
       </g>
       if bench.is_sealed { <Lid/> }
     </svg>
@@ -69,11 +70,8 @@ view CatInBox() {
   <g id="cat" transform={svg_text.transform(@shift, @twist)}>
     <Figurine pose={@cat.pose} angle={@cat.angle} mood={mood()}/>
     <Cracks cat={@cat}/>
-    if shaker.glide is some(glide) {
-      <Arrows parcel={bench.packing} glide={glide} way={:escape} dashed={bench.hinted_move?.to}/>
-    }
-    if verdict.weak_glide is some(glide) {
-      <Arrows parcel={bench.packing} glide={glide} way={:weak} dashed={bench.hinted_move?.to}/>
+    if verdict.marked is some((way, glide)) {
+      <Arrows parcel={bench.packing} glide={glide} way={way} dashed={bench.hinted_move?.to}/>
     }
   </g>
 }

@@ -1,7 +1,7 @@
 // The way that a held cat comes closest to escaping.
+import ./glide { Glide, follows }
 import ./grip { grip, weakest }
 import ./parcel { Parcel }
-import ./wiggle { Glide, follows }
 
 // There's one to show only while she's held with less than a firm grip.
 pub fn weak_way(parcel: Parcel, firm_grip: Int) -> Glide? {

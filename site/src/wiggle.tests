@@ -3,13 +3,8 @@ import ./cat { Cat }
 import ./orders { Order }
 import ./poses { Pose }
 import ./ruler { depth_in, depth_in_wall }
+import ./vector { Vector }
 import ./wedge { Wedge }
-
-test "a glide turns about its pivot" {
-  glide = Glide { velocity: Vector { y: -1.0 }, spin: 0.01 }
-  expect glide.pivot() == Vector { x: 100.0 }
-  expect glide.carry(Vector {}, 157.08).distance_to(Vector { x: 100.0, y: -100.0 }) < 0.01
-}
 
 test "a wedge rocks only if she would otherwise brush its tip" {
   // The speeds allow for the twist that a tilted wedge gives her, by levers of 79 and 131.

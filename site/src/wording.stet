@@ -1,10 +1,10 @@
 // Puts the game's findings into words.
 import ./cat { Cat }
+import ./glide { Glide }
 import ./hint { Hint, Move }
 import ./ledger { Bill }
 import ./vector
 import ./wedge { Refusal, Wedge }
-import ./wiggle { Glide }
 
 pub const still_loose = "She'd arrive in pieces! Block every escape first."
 pub const out_of_foam = "The tray is empty. Move a wedge that's already in the box."
