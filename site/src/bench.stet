@@ -84,7 +84,7 @@ pub fn press(pointer: Int, drawn: [Stance], at: Vector) {
   @complaint = if is_out_of_foam { wording.out_of_foam } else { none }
 }
 
-pub fn move(pointer: Int, at: Vector) {
+pub fn follow_pointer(pointer: Int, at: Vector) {
   if pointer == @pointer_id and @in_hand is some(held) { @in_hand = held.moved(at) }
 }
 

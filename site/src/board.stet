@@ -24,7 +24,7 @@ fn press(event: PointerEvent) {
     return
   }
 
-  bench.press(event.id, pieces.stances(), point_of(event))
+  bench.press(event.id, pieces.drawn_stances(), point_of(event))
 }
 
 pub view Board() {
@@ -36,7 +36,7 @@ pub view Board() {
       role="group"
       aria-label="The box"
       on.pointerdown={press(event)}
-      on.pointermove={bench.move(event.id, point_of(event))}
+      on.pointermove={bench.follow_pointer(event.id, point_of(event))}
       on.pointerup={bench.release(event.id)}
       on.pointercancel={bench.lose_pointer(event.id)}
     >

@@ -1,5 +1,6 @@
 // A cat in her box, with the wedges that were dealt for her.
 import ./cat { Cat }
+import ./foam { Stance }
 import ./hold { Jolt }
 import ./hold_theory { AnyMotion, blocks_everything, escapes, exact, is_still, parting }
 import ./triple { Motion, Push }
@@ -104,6 +105,9 @@ pub fn Parcel.placed(self) -> List<Wedge> {
 
   wedges
 }
+
+// Where the wedges that are in the box lie, while they're at rest.
+pub fn Parcel.placed_stances(self) -> List<Stance> { @placed().map(wedge => wedge.stance(@cat)) }
 
 pub fn Parcel.left(self) -> Size { @slots.count(slot => slot is none) }
 

@@ -77,7 +77,7 @@ test "whatever is tried, the wedges stay in the box and apart" (pose: Pose, move
     }
   }
 
-  stances = parcel.placed().map(wedge => wedge.stance(parcel.cat))
+  stances = parcel.placed_stances()
   for i, stance in stances {
     expect stance.corners().all(foam.is_in_box)
     expect not stances[..i].any(other => other.overlaps(stance))

@@ -31,7 +31,7 @@ pub view Wedges() {
     </pattern>
   </defs>
   if @turnable is some(wedge) { <Track wedge={wedge}/> }
-  for slot in 0..bench.packing.dealt { <Piece slot={slot} stance={stance_of(slot)}/> }
+  for slot in 0..bench.packing.dealt { <Piece slot={slot} stance={drawn_stance(slot)}/> }
 
   // This goes on top, since it may be only a small turn from the wedge that's meant.
   if bench.hinted_move?.to is some(wedge) {
@@ -41,9 +41,10 @@ pub view Wedges() {
   if @turnable is some(wedge) { <Knob stance={wedge.stance(bench.packing.cat)}/> }
 }
 
-pub fn stances() -> List<Stance> { List.filled_by(bench.packing.dealt, slot => stance_of(slot)) }
+// Where each slot's wedge is showing, whether it's at rest, rocking or in hand.
+pub fn drawn_stances() -> List<Stance> { List.filled_by(bench.packing.dealt, slot => drawn_stance(slot)) }
 
-fn stance_of(slot: Int) -> Stance {
+fn drawn_stance(slot: Int) -> Stance {
   if bench.in_hand?.slot == slot and bench.hand_stance is some(stance) { return stance }
   resting = tray.resting_stance(bench.packing, slot)
   shaker.acted?.stance(resting, shaker.travel) else resting

@@ -1,4 +1,6 @@
-// Finds a good way to pack a cat. That gives the player hints, and shows that it can be done.
+// Finds an order's plan, which is one way to earn three stars. It shows that the order can be done,
+// and an antique's cracks are kept clear of it. Hints are worked out in hint.stet and goal.stet,
+// whose search includes the plan's wedges so that it always has a firm packing to find.
 import random { Rng }
 import ./cat { Cat }
 import ./grip { grip }

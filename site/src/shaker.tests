@@ -199,7 +199,7 @@ fn twisting_behind(distance: F64, edit rng: random.Rng) -> List<Stance> {
   var parcel = Parcel(Cat(:sitting), 3)
   loop {
     _ = parcel.put(rng.below(3), Wedge { spot: rng.below(parcel.cat.spots.size) })
-    stances = parcel.placed().map(wedge => wedge.stance(parcel.cat))
+    stances = parcel.placed_stances()
     pivot = Escape.under(parcel, :right)?.glide.pivot() else continue
     if pivot.distance_to(stances[stances.size - 1].behind(distance)) < 6.0 { return stances }
   }

@@ -59,7 +59,7 @@ fn Arrow.may_touch(self, wedge: Stance, way: Way) -> Bool {
 }
 
 fn is_taken(parcel: Parcel, point: Vector) -> Bool {
-  middles = parcel.placed().map(wedge => wedge.stance(parcel.cat).behind(foam.length / 2.0))
+  middles = parcel.placed_stances().map(stance => stance.behind(foam.length / 2.0))
   parcel.cat.depth_of(point) > -room_for_cat
     or middles.any(middle => middle.distance_to(point) < room_for_wedge)
 }

@@ -74,7 +74,8 @@ pub fn Wiggle.new(escape: Escape) -> Wiggle {
     or not touches_nothing(escape, result.rocking, next)
     or (result.travel >= shortest_travel and not has_room_to_rock(escape, result.rocking, next))
 
-  rocking = stances(escape.parcel).filter(stance => is_brushed(escape.parcel, escape.glide, stance))
+  rocking =
+    escape.parcel.placed_stances().filter(stance => is_brushed(escape.parcel, escape.glide, stance))
   var travel = 0
   while travel < longest_travel
       and is_clear(escape, rocking, F64(travel + 1))
@@ -110,10 +111,6 @@ fn rocked(glide: Glide, rocking: [Stance], resting: Stance, travel: F64) -> Stan
 // It's cheaper to move a wedge backward than the whole cat forward.
 fn seen_by_cat(glide: Glide, stance: Stance, travel: F64) -> Stance {
   Stance { tip: glide.carry(stance.tip, -travel), angle: stance.angle - glide.degrees(travel) }
-}
-
-fn stances(parcel: Parcel) -> List<Stance> {
-  parcel.placed().map(wedge => wedge.stance(parcel.cat))
 }
 
 fn is_brushed(parcel: Parcel, glide: Glide, stance: Stance) -> Bool {
@@ -157,7 +154,8 @@ fn is_clear(escape: Escape, rocking: [Stance], travel: F64) -> Bool {
 // Wedges can be set a hair from each other or the wall, so this isn't asked of the first few steps.
 // Otherwise a wedge with no room to rock would hide her escape altogether.
 fn has_room_to_rock(escape: Escape, rocking: [Stance], travel: F64) -> Bool {
-  moved = stances(escape.parcel).map(resting => rocked(escape.glide, rocking, resting, travel))
+  moved =
+    escape.parcel.placed_stances().map(resting => rocked(escape.glide, rocking, resting, travel))
   for i, stance in moved {
     if not stance.corners().all(foam.is_in_box) { return false }
     if moved[..i].any(other => other.overlaps(stance)) { return false }

@@ -53,7 +53,7 @@ fn expect_no_overlap(parcel: Parcel, wiggle: Wiggle, travel: F64) {
 
 // The claims take `rocked` on trust, so they'd let a wedge simply back out of her way.
 fn expect_wedges_stand_firm(parcel: Parcel, wiggle: Wiggle, travel: F64) {
-  for resting in stances(parcel) {
+  for resting in parcel.placed_stances() {
     pin = resting.behind(48)
     expect wiggle.stance(resting, travel).behind(48).distance_to(pin) < 0.000001
     expect wiggle.escape.glide.carry(resting.tip, travel).distance_to(pin) > 47.9
@@ -63,7 +63,7 @@ fn expect_wedges_stand_firm(parcel: Parcel, wiggle: Wiggle, travel: F64) {
 fn expect_good_wiggles(parcel: Parcel) {
   for escape in Jolt.all.filter_map(jolt => Escape.under(parcel, jolt)) {
     // A contact's direction is rounded, by up to 0.71 in 500.
-    for Stance { tip, angle } in stances(parcel) {
+    for Stance { tip, angle } in parcel.placed_stances() {
       expect escape.glide.velocity_at(tip).dot(vector.heading(angle)) > -0.0015
     }
 
@@ -161,7 +161,7 @@ test "a tip in the crease of a sleeping cat's neck sinks no more than 0.3 deeper
   expect parcel.put(0, Wedge { spot: 99, tilt: -10 }) is none
   expect parcel.put(1, Wedge { spot: 181, tilt: 30 }) is none
   expect_good_wiggles(parcel)
-  resting = stances(parcel)[0]
+  resting = parcel.placed_stances()[0]
   limit = depth_in(parcel.cat.spots.map(spot => spot.at), resting.tip) + 0.3
   for escape in Jolt.all.filter_map(jolt => Escape.under(parcel, jolt)) {
     wiggle = Wiggle(escape)
