@@ -97,3 +97,16 @@ test "after any amount of fiddling, the wedges still add up" {
   expect tab.texts(css(".tally")).filter_map(text => text.to_int()).sum() == 6
   expect tab.count(css(".wedge")) == 6
 }
+
+test "README.md's first cat ships as it says" {
+  set_time_limit(120s)
+  tab = open_tab("/")
+  tab.press("h")
+  expect tab.is_visible("Add a wedge at the right, tilted 5° clockwise. She'd be loose for now.")
+  for key in ["d", "h", "d", "h", "d", "h", "d"] { tab.press(key) }
+
+  expect tab.is_visible("She's held.") and player.shown_grip(tab) == 19
+  ship(tab)
+  expect tab.has_text(css(".advice"), "You made $8.") and tab.count(css(".label .earned")) == 3
+  expect player.charges(tab) == "$20 −$12 −$4 $4 $8"
+}
