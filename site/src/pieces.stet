@@ -42,7 +42,9 @@ pub view Wedges() {
 }
 
 // Where each slot's wedge is showing, whether it's at rest, rocking or in hand.
-pub fn drawn_stances() -> List<Stance> { List.filled_by(bench.packing.dealt, slot => drawn_stance(slot)) }
+pub fn drawn_stances() -> List<Stance> {
+  List.filled_by(bench.packing.dealt, slot => drawn_stance(slot))
+}
 
 fn drawn_stance(slot: Int) -> Stance {
   if bench.in_hand?.slot == slot and bench.hand_stance is some(stance) { return stance }
